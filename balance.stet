@@ -44,3 +44,9 @@ pub spec fn is_balanced(orders: [Order], conditions: [Text], times: Int) -> Bool
       }
     }
 }
+
+pub spec fn is_balanced_set(orders: [Order], conditions: [Text]) -> Bool {
+  conditions.size > 0
+    and (every order in orders { has_each_once(order, conditions) })
+    and is_balanced(orders, conditions, orders.size / conditions.size)
+}
