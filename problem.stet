@@ -1,11 +1,20 @@
 // Why a call was refused.
-pub type Problem = bad_random_number(number: Int, limit: Int)
+pub type Problem =
+  | bad_random_number(number: Int, limit: Int)
+  | already_enrolled(id: Text)
+  | not_enrolled(id: Text)
+  | already_completed(id: Text)
+  | already_abandoned(id: Text)
 
 pub Problem is Shown {
   fn text(self) -> Text {
     match self {
       :bad_random_number(number, limit) =>
         "a random number had to be at least 0 and below {limit}, but was {number}"
+      :already_enrolled(id) => "participant {id} has enrolled before"
+      :not_enrolled(id) => "participant {id} hasn't enrolled"
+      :already_completed(id) => "participant {id} has already finished"
+      :already_abandoned(id) => "participant {id} has already dropped out"
     }
   }
 }

@@ -1,0 +1,98 @@
+// Who holds which order. A slot is an order's number, counting from 0 through all of a study's
+// sets. The lowest free slot is always handed out next, which is what puts an abandoned order ahead
+// of any that nobody has had.
+
+import ./problem { Problem }
+
+pub type Status = active | completed | abandoned
+
+pub data Entry { slot: Size, status: Status }
+
+pub type Roster {
+  // Everyone who ever enrolled, by id. Dropouts stay, so that they can't enroll again.
+  pub readonly entries: Map<Text, Entry>,
+  // For each slot that has been handed out, who has it now. It's none while the slot is abandoned.
+  pub readonly holders: List<Text?>,
+  pub readonly next_slot: Size,
+}
+  // Everyone but a dropout holds their slot, so no two of them have the same one.
+  claim every id, entry in @entries {
+    entry.slot < @holders.size and (entry.status == :abandoned or @holders[entry.slot] == id)
+  }
+
+  // Nobody else holds a slot.
+  claim every slot, holder in @holders {
+    if holder is some(id) {
+      @entries.get(id) is some(entry) and entry.slot == slot and entry.status != :abandoned
+    }
+  }
+
+  // The next slot is the lowest that's free.
+  claim @next_slot <= @holders.size
+    and (every slot in 0..@next_slot { @holders[slot] is not none })
+    and (@next_slot == @holders.size or @holders[@next_slot] is none)
+
+pub fn Roster.new() -> Roster { Roster { entries: Map(), holders: [], next_slot: 0 } }
+
+// Gives the next slot to someone new.
+pub fn Roster.enroll(edit self, id: Str) {
+  proved require not @entries.has(id)
+
+  claim @entries.get(id) == Entry { slot: old @next_slot, status: :active }
+  claim others_are_unchanged(old self, self, id)
+  claim @holders.size == max(old @holders.size, old @next_slot + 1)
+
+  slot = @next_slot
+  @entries[id] = Entry { slot, status: :active }
+  if slot == @holders.size { @holders.push(id) } else { @holders[slot] = id }
+  while @next_slot < @holders.size and @holders[@next_slot] is not none { @next_slot += 1 }
+}
+
+pub fn Roster.complete(edit self, id: Str) fails Problem {
+  claim ends_if_active(old self, self, id, :completed, succeeds)
+
+  @entries[id] = Entry { slot: @active_slot(id), status: :completed }
+}
+
+pub fn Roster.abandon(edit self, id: Str) fails Problem {
+  claim ends_if_active(old self, self, id, :abandoned, succeeds)
+
+  slot = @active_slot(id)
+  @entries[id] = Entry { slot, status: :abandoned }
+  @holders[slot] = none
+  @next_slot = min(@next_slot, slot)
+}
+
+fn Roster.active_slot(self, id: Str) -> Size fails Problem {
+  entry = @entries.get(id) else fail :not_enrolled(id)
+  match entry.status {
+    :active => entry.slot
+    :completed => fail :already_completed(id)
+    :abandoned => fail :already_abandoned(id)
+  }
+}
+
+pub spec fn others_are_unchanged(before: Roster, after: Roster, id: Text) -> Bool {
+  every other: Text {
+    other == id or after.entries.get(other) == before.entries.get(other)
+  }
+}
+
+// An active participant gets the status and keeps their slot's number. For anyone else, the call is
+// refused and changes nothing.
+pub spec fn ends_if_active(
+  before: Roster,
+  after: Roster,
+  id: Text,
+  status: Status,
+  succeeded: Bool,
+) -> Bool {
+  if before.entries.get(id) is some(entry) and entry.status == :active {
+    succeeded
+      and after.entries.get(id) == Entry { ..entry, status }
+      and others_are_unchanged(before, after, id)
+      and after.holders.size == before.holders.size
+  } else {
+    not succeeded and identical(after, before)
+  }
+}

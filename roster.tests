@@ -1,0 +1,37 @@
+fn roster_of(ids: [Text]) -> Roster {
+  var roster = Roster()
+  for id in ids { roster.enroll(id) }
+  roster
+}
+
+test "abandoned slots are handed out again, lowest first, before a new one" {
+  var roster = roster_of(["ann", "bo", "cy", "di"])
+  roster.abandon("cy")
+  roster.abandon("ann")
+  roster.complete("bo")
+  for id in ["ed", "flo", "gus"] { roster.enroll(id) }
+  expect roster.holders == ["ed", "bo", "flo", "di", "gus"]
+  expect roster.entries.get("cy") == Entry { slot: 2, status: :abandoned }
+}
+
+test "a dropout can neither finish nor free the slot of their replacement" {
+  var roster = roster_of(["ann"])
+  roster.abandon("ann")
+  roster.enroll("bo")
+  expect roster.complete("ann") fails :already_abandoned("ann")
+  expect roster.abandon("ann") fails :already_abandoned("ann")
+  expect roster.holders == ["bo"]
+}
+
+test "a completion is final" {
+  var roster = roster_of(["ann"])
+  roster.complete("ann")
+  expect roster.complete("ann") fails :already_completed("ann")
+  expect roster.abandon("ann") fails :already_completed("ann")
+}
+
+test "a stranger can neither finish nor drop out" {
+  var roster = roster_of(["ann"])
+  expect roster.complete("Ann") fails :not_enrolled("Ann")
+  expect roster.abandon("bo") fails :not_enrolled("bo")
+}
