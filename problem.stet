@@ -1,5 +1,8 @@
 // Why a call was refused.
 pub type Problem =
+  | no_conditions
+  | blank_condition
+  | repeated_condition(name: Text)
   | bad_random_number(number: Int, limit: Int)
   | already_enrolled(id: Text)
   | not_enrolled(id: Text)
@@ -9,6 +12,9 @@ pub type Problem =
 pub Problem is Shown {
   fn text(self) -> Text {
     match self {
+      :no_conditions => "a study needs at least one condition"
+      :blank_condition => "a condition needs a name"
+      :repeated_condition(name) => "condition {name} is listed twice"
       :bad_random_number(number, limit) =>
         "a random number had to be at least 0 and below {limit}, but was {number}"
       :already_enrolled(id) => "participant {id} has enrolled before"

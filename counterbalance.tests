@@ -1,0 +1,54 @@
+import random
+
+const drinks: List<Text> = ["cola", "tonic", "water", "juice"]
+
+// The number that leaves a shuffled list as it was.
+fn unshuffled(limit: Int) -> Int { limit - 1 }
+
+data OutOfNumbers {}
+
+fn no_numbers(_limit: Int) -> Int { fail OutOfNumbers {} }
+
+expect Study([]) fails :no_conditions
+expect Study(["cola", " "]) fails :blank_condition
+expect Study(["cola", "tonic", "cola"]) fails :repeated_condition("cola")
+expect Study(["Café", "cafe\u{301} "]) fails :repeated_condition("cafe\u{301} ")
+expect [1, 2, 3, 4].map(count => Study(drinks[..count]).set_size()) == [1, 2, 6, 4]
+
+test "orders are handed out in turn, and the fifth of four opens a set" {
+  var study = Study(drinks)
+  for id in ["ann", "bo", "cy", "di", "ed"] { _ = study.enroll(id, unshuffled) }
+  expect study.participants().map(person => (person.id, person.set, person.place))
+    == [("ann", 0, 0), ("bo", 0, 1), ("cy", 0, 2), ("di", 0, 3), ("ed", 1, 0)]
+  expect study.participant("bo")?.order == ["tonic", "water", "cola", "juice"]
+  expect study.participant("flo") is none
+}
+
+test "an abandoned order is reissued, as often as it takes, before a set is opened" {
+  var study = Study(drinks), rng = random.new(1)
+  for id in ["ann", "bo", "cy", "di"] { _ = study.enroll(id, limit => rng.below(limit)) }
+  study.abandon("bo")
+  expect study.enroll("ed", no_numbers).order == study.participant("bo")?.order
+  study.abandon("ed")
+  expect study.enroll("flo", no_numbers).order == study.participant("bo")?.order
+  expect study.sets.size == 1
+}
+
+test "nobody enrolls twice, even after dropping out" {
+  var study = Study(drinks)
+  _ = study.enroll("ann", unshuffled)
+  match each(Status.all) {
+    :active => {}
+    :completed => study.complete("ann")
+    :abandoned => study.abandon("ann")
+  }
+
+  expect study.enroll("ann", unshuffled) fails Problem.already_enrolled("ann")
+}
+
+test "an enrollment whose random numbers are bad or run out changes nothing" {
+  var study = Study(drinks)
+  expect study.enroll("ann", limit => limit) fails Problem.bad_random_number(4, 4)
+  expect study.enroll("ann", no_numbers) fails OutOfNumbers {}
+  expect study == Study(drinks)
+}
