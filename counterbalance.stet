@@ -129,12 +129,57 @@ pub fn Study.participants(self) -> List<Participant> {
   @roster.entries.map((id, entry) => @describe(id, entry))
 }
 
+// Returns those who finished a set, by place, or none until each of its orders has been finished.
+pub fn Study.completed_set(self, set: Int) -> List<Participant>? {
+  // What they saw is balanced.
+  claim if result is some(people) {
+    is_balanced_set(people.map(person => person.order), @conditions)
+  }
+
+  // They're the participants of this set who finished, each once.
+  claim if result is some(people) {
+    people.size == @set_size() and every place, person in people {
+      @participant(person.id) == person
+        and person.status == :completed
+        and person.set == set
+        and person.place == place
+    }
+  }
+
+  // None means that one of the set's orders is still unfinished.
+  claim result is not none or not @is_finished(set)
+
+  if not 0 <= set < @sets.size { return none }
+  var people = List<Participant>()
+  for place in 0..@set_size() {
+    invariant people.size == place and every at, person in people { person.order == @sets[set][at] }
+
+    slot = set * @set_size() + place
+    people.push(@describe(try @roster.finisher(slot), Entry { slot, status: :completed }))
+  }
+
+  prove people.map(person => person.order) == @sets[set]
+  people
+}
+
 fn Study.describe(self, id: Str, entry: Entry) -> Participant {
   require entry.slot < @roster.holders.size
 
   set = entry.slot / @set_size()
   place = entry.slot % @set_size()
   Participant { id, status: entry.status, set, place, order: @sets[set][place] }
+}
+
+// Someone has finished each of this set's orders.
+pub spec fn Study.is_finished(self, set: Int) -> Bool {
+  every place in 0..@set_size() {
+    any id: Text {
+      @participant(id) is some(person)
+        and person.status == :completed
+        and person.set == set
+        and person.place == place
+    }
+  }
 }
 
 // Each dropout's order is now with someone who is active or has finished.

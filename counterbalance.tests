@@ -52,3 +52,17 @@ test "an enrollment whose random numbers are bad or run out changes nothing" {
   expect study.enroll("ann", no_numbers) fails OutOfNumbers {}
   expect study == Study(drinks)
 }
+
+test "a set is completed when each of its orders has been finished, by whoever ended up with it" {
+  var study = Study(drinks[..2])
+  expect study.completed_set(each(-1, 0)) is none
+  for id in ["ann", "bo", "cy"] { _ = study.enroll(id, unshuffled) }
+  study.complete("bo")
+  study.complete("cy")
+  study.abandon("ann")
+  _ = study.enroll("di", unshuffled)
+  expect study.completed_set(0) is none
+  study.complete("di")
+  expect study.completed_set(0) is some(people) and people.map(person => person.id) == ["di", "bo"]
+  expect study.completed_set(1) is none
+}

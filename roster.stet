@@ -63,6 +63,12 @@ pub fn Roster.abandon(edit self, id: Str) fails Problem {
   @next_slot = min(@next_slot, slot)
 }
 
+// Returns who finished this slot's order, if anyone has.
+pub fn Roster.finisher(self, slot: Int) -> Str? {
+  id = try try @holders.get(slot)
+  if @entries[id].status == :completed { id } else { none }
+}
+
 fn Roster.active_slot(self, id: Str) -> Size fails Problem {
   entry = @entries.get(id) else fail :not_enrolled(id)
   match entry.status {
