@@ -11,14 +11,17 @@ pub module
 part proofs/counterbalance
 
 import unicode
-import ./balance { has_each_once, has_no_repeats, is_balanced_set }
+import ./balance { has_each_once, has_no_repeats, is_balanced, is_balanced_set }
 import ./order_set
 import ./problem
-import ./roster { Entry, Roster, ends_if_active, others_are_unchanged }
+import ./report
+import ./roster { Entry, Roster }
+import ./tally { Tally, is_tally_of }
 import ./williams
 
 pub type Order = balance.Order
 pub type Problem = problem.Problem
+pub type Report = report.Report
 pub type Status = roster.Status
 
 // A participant's order is `study.sets[set][place]`.
@@ -126,6 +129,13 @@ pub fn Study.participant(self, id: Str) -> Participant? {
 
 // Everyone who ever enrolled, dropouts too, in the order that they did.
 pub fn Study.participants(self) -> List<Participant> {
+  claim every person in result { @participant(person.id) == person }
+  claim every id: Text {
+    if @participant(id) is some(person) { result.has(person) }
+  }
+
+  claim result.all_distinct(person => person.id)
+
   @roster.entries.map((id, entry) => @describe(id, entry))
 }
 
@@ -160,6 +170,35 @@ pub fn Study.completed_set(self, set: Int) -> List<Participant>? {
 
   prove people.map(person => person.order) == @sets[set]
   people
+}
+
+pub fn Study.report(self) -> Report {
+  // The tables and the verdict are of exactly the orders that were finished.
+  spec seen =
+    @participants().filter(person => person.status == :completed).map(person => person.order)
+  claim result.conditions == @conditions and result.completed == seen.size
+  claim is_tally_of(result.position_counts, result.neighbor_counts, seen, @conditions)
+  claim result.is_balanced == is_balanced(seen, @conditions, seen.size / @conditions.size)
+
+  people = @participants()
+  finished = people.filter(person => person.status == :completed).map(person => person.order)
+  counts = Tally.of(finished, @conditions)
+  Report {
+    conditions: @conditions,
+    active: people.count(person => person.status == :active),
+    completed: finished.size,
+    abandoned: people.count(person => person.status == :abandoned),
+    position_counts: counts.positions,
+    neighbor_counts: counts.neighbors,
+    is_balanced: counts.is_balanced,
+    // Parts of different sets can happen to balance each other, and then nothing is needed.
+    needed_orders: if counts.is_balanced {
+      []
+    } else {
+      report.orders_for_whole_sets(@sets, @roster)
+    },
+    completions_to_finish: @sets.size * @set_size() - finished.size,
+  }
 }
 
 fn Study.describe(self, id: Str, entry: Entry) -> Participant {

@@ -66,3 +66,40 @@ test "a set is completed when each of its orders has been finished, by whoever e
   expect study.completed_set(0) is some(people) and people.map(person => person.id) == ["di", "bo"]
   expect study.completed_set(1) is none
 }
+
+// Enrolls one participant for each letter: c completes, a is active and x drops out at the end.
+fn study_with(conditions: [Text], fates: Str) -> Study {
+  var study = Study(conditions)
+  for at, _ in fates.bytes { _ = study.enroll("p{at}", unshuffled) }
+  for at, fate in fates.bytes {
+    if fate == 'c' { study.complete("p{at}") }
+    if fate == 'x' { study.abandon("p{at}") }
+  }
+
+  study
+}
+
+test "a report counts only those who finished" {
+  expect study_with(drinks, "cxaca").report() == Report {
+    conditions: drinks,
+    active: 2,
+    completed: 2,
+    abandoned: 1,
+    position_counts: [[1, 1, 0, 0], [0, 1, 0, 1], [0, 0, 1, 1], [1, 0, 1, 0]],
+    neighbor_counts: [[0, 1, 1, 0], [0, 0, 0, 1], [0, 1, 0, 0], [1, 0, 1, 0]],
+    is_balanced: false,
+    needed_orders: [["tonic", "water", "cola", "juice"], ["water", "juice", "tonic", "cola"]],
+    completions_to_finish: 6,
+  }
+}
+
+test "nothing is needed before anyone finishes, or for a set of which nothing is finished" {
+  summary = study_with(drinks, each("", "ax", "cccc", "ccccax", "xaxacccc")).report()
+  expect summary.is_balanced and summary.completions_to_balance() == 0
+}
+
+test "the same order counts alike in any set" {
+  expect study_with(drinks[..2], "cxxc").report().needed_orders == []
+  expect study_with(drinks[..2], "cxxccaca").report().needed_orders
+    == [["tonic", "cola"], ["tonic", "cola"]]
+}

@@ -1,0 +1,51 @@
+// How far a study is from balance.
+
+import ./balance { Order }
+import ./roster { Roster }
+
+// In the tables, a condition's number is its index in `conditions`, and only participants who
+// finished are counted.
+pub data Report {
+  conditions: List<Text>,
+  active: Size,
+  completed: Size,
+  abandoned: Size,
+  // `position_counts[c][p]` is how many had condition c in position p.
+  position_counts: List<List<Int>>,
+  // `neighbor_counts[a][b]` is how many had condition b directly after condition a.
+  neighbor_counts: List<List<Int>>,
+  // Whether both tables are even. They are before anyone has finished, too.
+  is_balanced: Bool,
+  // The orders whose completion would restore balance, if no others were completed meanwhile. One
+  // that's needed twice is listed twice.
+  needed_orders: List<Order>,
+  // How many orders of the opened sets are unfinished, those of active participants included.
+  // Finishing them all restores balance too, in whatever sequence people finish.
+  completions_to_finish: Size,
+}
+
+// How many more completions would restore balance. It's 0 just when the study is balanced.
+pub fn Report.completions_to_balance(self) -> Size { @needed_orders.size }
+
+// Returns the fewest orders that make whole sets of those that have been finished. Sets with the
+// same orders are pooled, as is always possible with two or three conditions: AB from one set and
+// BA from the next balance each other. A set of which nothing is finished needs nothing.
+pub fn orders_for_whole_sets(sets: [List<Order>], roster: Roster) -> List<Order> {
+  var pools = Map<List<Order>, List<Int>>()
+  for set, orders in sets {
+    places = List.filled_by(orders.size, place => place).sorted_by(place => orders[place][..])
+    edit counts =
+      pools.get_or_insert(places.map(place => orders[place]), List.filled(orders.size, 0))
+    for rank, place in places {
+      if roster.finisher(set * orders.size + place) is not none { counts[rank] += 1 }
+    }
+  }
+
+  var needed = List<Order>()
+  for orders, counts in pools {
+    most = counts.max() else panic("a set has at least one order")
+    for rank, order in orders { needed.grow_by(most - counts[rank], order) }
+  }
+
+  needed
+}
