@@ -103,3 +103,50 @@ test "the same order counts alike in any set" {
   expect study_with(drinks[..2], "cxxccaca").report().needed_orders
     == [["tonic", "cola"], ["tonic", "cola"]]
 }
+
+test "nothing is needed if orders from six different sets happen to be balanced" {
+  conditions: List<Text> = ["0", "1", "2", "3", "4", "5"]
+  var study = Study(conditions)
+  for shift in 0..6 {
+    // With these labels, the first orders of the sets make a balanced square that isn't Williams's.
+    labels = [0, 2, 4, 3, 5, 1].map(number => conditions[(number + shift) % 6])
+    var shuffled = copy conditions, draws = 0
+    for place in 0..6 {
+      _ = study.enroll("{shift}.{place}", limit => {
+        draws += 1
+        if draws > 5 { return limit - 1 }
+        number = shuffled.find(labels[limit - 1]) else panic("it's a condition")
+        shuffled.swap(number, limit - 1)
+        number
+      })
+    }
+
+    study.complete("{shift}.0")
+  }
+
+  summary = study.report()
+  expect summary.is_balanced and summary.needed_orders == [] and summary.completions_to_finish == 30
+
+  // Whole sets would take more. An order shares a square with its reverse, so three lack four each.
+  expect report.orders_for_whole_sets(study.sets, study.roster).size == 12
+}
+
+test "a report prints as two tables and a verdict" {
+  expect "{study_with(drinks[..2], "cxa").report()}" == """
+    1 completed, 1 active, 1 abandoned
+
+    Position  1  2
+    cola      1  0
+    tonic     0  1
+
+    Followed by  cola  tonic
+    cola            0      1
+    tonic           0      0
+
+    Not balanced. 1 more completion would restore balance:
+      tonic, cola
+    Finishing every opened set takes 3 more.
+    """
+
+  expect "{study_with(drinks, "cccc").report()}".ends_with("\n\nBalanced.")
+}

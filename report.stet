@@ -1,5 +1,6 @@
 // How far a study is from balance.
 
+import unicode
 import ./balance { Order }
 import ./roster { Roster }
 
@@ -26,6 +27,44 @@ pub data Report {
 
 // How many more completions would restore balance. It's 0 just when the study is balanced.
 pub fn Report.completions_to_balance(self) -> Size { @needed_orders.size }
+
+pub Report is Shown {
+  fn text(self) -> Text {
+    positions = List.filled_by(@conditions.size, position => "{position + 1}")
+    [
+      "{@completed} completed, {@active} active, {@abandoned} abandoned",
+      count_table("Position", positions, @conditions, @position_counts),
+      count_table("Followed by", @conditions, @conditions, @neighbor_counts),
+      verdict(self),
+    ].join("\n\n")
+  }
+}
+
+fn count_table(title: Str, headings: [Text], conditions: [Text], counts: [List<Int>]) -> Text {
+  var rows: List<List<Text>> = [[title]]
+  rows[0].extend(headings)
+  for number, name in conditions { rows.push([name] + counts[number].map(count => "{count}")) }
+  alignments = List.filled_by(headings.size + 1, column => if column == 0 {
+    unicode.Align.left
+  } else {
+    :right
+  })
+
+  unicode.format_table(rows, alignments).trim_end()
+}
+
+fn verdict(report: Report) -> Text {
+  needed = report.completions_to_balance().with_noun("more completion", "more completions")
+  var lines: List<Text> = [
+    if report.is_balanced { "Balanced." } else { "Not balanced. {needed} would restore balance:" },
+  ]
+  lines.append(report.needed_orders.map(order => "  {order.join(", ")}"))
+  if report.completions_to_finish > 0 {
+    lines.push("Finishing every opened set takes {report.completions_to_finish} more.")
+  }
+
+  lines.join("\n")
+}
 
 // Returns the fewest orders that make whole sets of those that have been finished. Sets with the
 // same orders are pooled, as is always possible with two or three conditions: AB from one set and

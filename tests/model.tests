@@ -1,0 +1,177 @@
+// Checks the package from outside, against the spec's words. Nothing here shares code with it.
+
+import counterbalance { Order, Participant, Status, Study }
+import random
+
+fn names(count: Int) -> List<Text> { List.filled_by(count, number => "c{number}") }
+
+fn positions(orders: [Order], conditions: [Text]) -> List<List<Int>> {
+  conditions.map(
+    name => List.filled_by(conditions.size, at => orders.count(order => order[at] == name))
+  )
+}
+
+fn follows(order: [Text], first: Str, second: Str) -> Bool {
+  order.find(first) is some(at) and order.get(at + 1) is some(next) and next == second
+}
+
+fn neighbors(orders: [Order], conditions: [Text]) -> List<List<Int>> {
+  conditions.map(
+    first => conditions.map(second => orders.count(order => follows(order, first, second)))
+  )
+}
+
+fn is_balanced(orders: [Order], conditions: [Text]) -> Bool {
+  var position_counts = Set<Int>(), neighbor_counts = Set<Int>()
+  for row in positions(orders, conditions) { position_counts.extend(row) }
+  for first, row in neighbors(orders, conditions) {
+    for second, count in row {
+      if first != second { neighbor_counts.add(count) }
+    }
+  }
+
+  position_counts.size <= 1 and neighbor_counts.size <= 1
+}
+
+fn finished(people: [Participant]) -> List<Order> {
+  people.filter(person => person.status == :completed).map(person => person.order)
+}
+
+// The places of the opened sets that have nobody with one of these statuses, earliest first.
+fn places_without(study: Study, people: [Participant], statuses: [Status]) -> List<(Int, Int)> {
+  var found = List<(Int, Int)>()
+  for set, orders in study.sets {
+    for place in 0..orders.size {
+      is_taken = people.any(
+        person => person.set == set and person.place == place and statuses.has(person.status)
+      )
+      if not is_taken { found.push((set, place)) }
+    }
+  }
+
+  found
+}
+
+fn check_report(study: Study, people: [Participant]) {
+  report = study.report()
+  seen = finished(people)
+  expect [report.active, report.completed, report.abandoned]
+    == [Status.active, Status.completed, Status.abandoned].map(
+      status => people.count(person => person.status == status)
+    )
+  expect report.position_counts == positions(seen, study.conditions)
+  expect report.neighbor_counts == neighbors(seen, study.conditions)
+  expect report.is_balanced == is_balanced(seen, study.conditions)
+  expect report.is_balanced == (report.completions_to_balance() == 0)
+
+  // Either plan restores balance, and the shorter one asks only for orders that are still to be
+  // had.
+  var unfinished =
+    places_without(study, people, [:completed]).map(((set, place)) => study.sets[set][place])
+  expect report.completions_to_finish == unfinished.size
+  expect is_balanced(seen + unfinished, study.conditions)
+  expect is_balanced(seen + report.needed_orders, study.conditions)
+  for order in report.needed_orders {
+    _ = unfinished.remove(unfinished.find(order) else panic("nobody can finish {order}"))
+  }
+}
+
+type ConditionCount = Int where 1 <= it <= 6
+type Crowd = Int where 1 <= it <= 5
+
+// A number picks one of those who have enrolled, counting back from the latest.
+type Step = enroll(Crowd) | complete(u8) | abandon(u8) | enroll_again(u8) | complete_all
+
+fn picked(people: [Participant], pick: u8) -> Int? {
+  if people.is_empty() { none } else { people.size - 1 - Int(pick) % people.size }
+}
+
+fn enroll(edit study: Study, edit people: List<Participant>, edit rng: random.Rng) {
+  (set, place) =
+    places_without(study, people, [:active, :completed]).first() else (study.sets.size, 0)
+  id = "p{people.size}"
+  person = study.enroll(id, limit => rng.below(limit))
+  expect person == Participant { id, status: :active, set, place, order: study.sets[set][place] }
+  expect person.order.sorted() == study.conditions
+  people.push(person)
+}
+
+fn end(edit study: Study, edit person: Participant, status: Status) {
+  var is_refused = false
+  {
+    if status == :completed { study.complete(person.id) } else { study.abandon(person.id) }
+  } catch _ {
+    is_refused = true
+  }
+
+  expect is_refused == (person.status != :active)
+  if not is_refused { person.status = status }
+}
+
+test "a study agrees with a plain list of people" (
+  count: ConditionCount,
+  seed: u8,
+  steps: List<Step>,
+) {
+  var study = Study(names(count)), people = List<Participant>(), rng = random.new(seed)
+  for step in steps {
+    match step {
+      :enroll(crowd) => for _ in 0..crowd { enroll(edit study, edit people, edit rng) }
+      :complete(pick) => if picked(people, pick) is some(at) {
+        end(edit study, edit people[at], :completed)
+      }
+      :abandon(pick) => if picked(people, pick) is some(at) {
+        end(edit study, edit people[at], :abandoned)
+      }
+      :enroll_again(pick) => if picked(people, pick) is some(at) {
+        expect study.enroll(people[at].id, limit => rng.below(limit)) fails :already_enrolled(_)
+      }
+      :complete_all => for edit person in people { end(edit study, edit person, :completed) }
+    }
+
+    expect study.participants() == people
+  }
+
+  check_report(study, people)
+  unfinished = places_without(study, people, [:completed])
+  for set in 0..study.sets.size {
+    expect (study.completed_set(set) is none) == unfinished.any(place => place.0 == set)
+    if study.completed_set(set) is some(members) {
+      expect is_balanced(finished(members), study.conditions)
+    }
+  }
+}
+
+test "a completed set is balanced, for each number of conditions up to 21" {
+  var study = Study(names(each(1..=21))), rng = random.new(7)
+  for number in 0..study.set_size() {
+    _ = study.enroll("p{number}", limit => rng.below(limit))
+    study.complete("p{number}")
+  }
+
+  expect study.sets.size == 1 and is_balanced(finished(study.participants()), study.conditions)
+}
+
+// A mask has a bit for each participant, which is set if they finished.
+fn chosen(people: [Participant], mask: Int) -> List<Participant> {
+  people.filter(person => (mask >> (person.id.to_int() else panic("ids are numbers"))) % 2 == 1)
+}
+
+test "no fewer completions would restore balance, whoever has finished" {
+  (count, size) = each((2, 8), (3, 12), (4, 8))
+  var enrolled = Study(names(count)), rng = random.new(3)
+  people = List.filled_by(size, number => enrolled.enroll("{number}", limit => rng.below(limit)))
+  masks = List.filled_by(1 << size, mask => mask)
+  goals = masks.filter(
+    mask => is_balanced(chosen(people, mask).map(person => person.order), enrolled.conditions)
+  )
+  for mask in masks {
+    var study = copy enrolled
+    for person in chosen(people, mask) { study.complete(person.id) }
+    fewest = goals
+      .filter(goal => (goal & mask) == mask)
+      .map(goal => chosen(people, goal - mask).size)
+      .min()
+    expect study.report().completions_to_balance() == fewest
+  }
+}
