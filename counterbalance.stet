@@ -8,8 +8,9 @@
 
 pub module
 
-part proofs/counterbalance
+part saving, proofs/counterbalance
 
+import json { Json }
 import unicode
 import ./balance { has_each_once, has_no_repeats, is_balanced, is_balanced_set }
 import ./order_set

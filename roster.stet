@@ -34,6 +34,25 @@ pub type Roster {
 
 pub fn Roster.new() -> Roster { Roster { entries: Map(), holders: [], next_slot: 0 } }
 
+// Rebuilds a roster from its entries. Returns none if someone is listed twice, or has a slot that
+// was already taken or was reached by skipping another.
+pub fn Roster.restore(people: [(Text, Entry)]) -> Roster? {
+  var entries = Map<Text, Entry>(), holders = List<Text?>()
+  for (id, entry) in people {
+    if entries.has(id) or entry.slot > holders.size { return none }
+    if entry.slot == holders.size { holders.push(none) }
+    if holders[entry.slot] is not none { return none }
+    if entry.status != :abandoned { holders[entry.slot] = id }
+    entries[id] = entry
+  }
+
+  Roster {
+    entries,
+    holders,
+    next_slot: holders.find_where(holder => holder is none) else holders.size,
+  }
+}
+
 // Gives the next slot to someone new.
 pub fn Roster.enroll(edit self, id: Str) {
   proved require not @entries.has(id)

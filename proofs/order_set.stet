@@ -1,6 +1,6 @@
 part of order_set
 
-proof fn shuffled_names_are_the_same(labels: [Text], conditions: [Text]) {
+pub proof fn shuffled_names_are_the_same(labels: [Text], conditions: [Text]) {
   require is_permutation(labels, conditions), has_no_repeats(conditions)
 
   claim has_each_once(labels, conditions)

@@ -1,6 +1,7 @@
 // Checks the package from outside, against the spec's words. Nothing here shares code with it.
 
 import counterbalance { Order, Participant, Status, Study }
+import json
 import random
 
 fn names(count: Int) -> List<Text> { List.filled_by(count, number => "c{number}") }
@@ -130,6 +131,7 @@ test "a study agrees with a plain list of people" (
     }
 
     expect study.participants() == people
+    expect json.decode<Study>(json.encode(study)) == study
   }
 
   check_report(study, people)

@@ -1,0 +1,68 @@
+// A study outlasts a run of its program, so it can be written as JSON and read back. What's read is
+// checked, since a damaged or edited file could otherwise hand out unbalanced orders unnoticed.
+
+part of counterbalance
+
+pub data SavedStudy {
+  conditions: List<Text>,
+  sets: List<List<Order>>,
+  participants: List<SavedParticipant>,
+}
+
+pub data SavedParticipant { id: Text, status: Status, set: Size, place: Size }
+
+pub Study is Json { is_saved = true }
+
+pub Study is StandIn {
+  fn stand_in(self) -> SavedStudy {
+    participants = @participants().map(person => SavedParticipant {
+      id: person.id,
+      status: person.status,
+      set: person.set,
+      place: person.place,
+    })
+
+    SavedStudy { conditions: @conditions, sets: @sets, participants }
+  }
+
+  rejection = "must be a study whose sets are balanced and whose participants fit them"
+
+  fn from_stand_in(take saved: SavedStudy) -> Study? {
+    SavedStudy { conditions, sets, participants } = take saved
+    check_conditions(conditions) catch _ { return none }
+    if not sets.all(orders => is_sound_set(orders, conditions)) { return none }
+
+    size = williams.set_size(conditions.size)
+    if participants.any(person => person.set >= sets.size or person.place >= size) { return none }
+    restored = try Roster.restore(
+      participants.map(
+        person => (
+          person.id,
+          Entry { slot: person.set * size + person.place, status: person.status },
+        )
+      )
+    )
+    if sets.size != restored.holders.size.ceil_div(size) { return none }
+    Study { conditions, sets, roster: restored }
+  }
+}
+
+fn is_sound_set(orders: [Order], conditions: [Text]) -> Bool {
+  proved require conditions.size > 0, has_no_repeats(conditions)
+
+  claim if result {
+    orders.size == williams.set_size(conditions.size) and is_balanced_set(orders, conditions)
+  }
+
+  sorted = conditions.sorted()
+  if orders.size != williams.set_size(conditions.size) { return false }
+  for done, order in orders {
+    invariant every earlier in orders[..done] { has_each_once(earlier, conditions) }
+
+    if order.sorted() != sorted { return false }
+    proof permutation_transitive(order, sorted, conditions)
+    proof order_set.shuffled_names_are_the_same(order, conditions)
+  }
+
+  Tally.of(orders, conditions).is_balanced
+}

@@ -1,0 +1,38 @@
+import counterbalance { Study }
+import json
+
+const saved = `{"conditions":["A","B"],"sets":[[["A","B"],["B","A"]]],"participants":[`
+  + `{"id":"ann","status":"abandoned","set":0,"place":0},`
+  + `{"id":"bo","status":"completed","set":0,"place":1},`
+  + `{"id":"cy","status":"active","set":0,"place":0}]}`
+
+test "a study is saved as its conditions, its sets and its participants" {
+  var study = Study(["A", "B"])
+  for id in ["ann", "bo"] { _ = study.enroll(id, limit => limit - 1) }
+  study.abandon("ann")
+  study.complete("bo")
+  _ = study.enroll("cy", limit => limit - 1)
+  expect json.encode(study) == saved
+  expect json.decode<Study>(saved) == study
+}
+
+test "a saved study that breaks a rule is refused" {
+  (good, bad) = each(
+    (`"conditions":["A","B"]`, `"conditions":[]`),
+    (`"B"`, `"a"`),
+    (`["B","A"]`, `["A","B"]`),
+    (`["B","A"]`, `["B","B"]`),
+    (`["B","A"]`, `["B","C"]`),
+    (`["B","A"]`, `["B"]`),
+    (`["B","A"]`, `["B","A"],["A","B"],["B","A"]`),
+    (`["B","A"]]`, `["B","A"]],[["A","B"],["B","A"]]`),
+    (`"cy"`, `"ann"`),
+    (`"abandoned"`, `"active"`),
+    (`"abandoned","set":0,"place":0`, `"abandoned","set":0,"place":1`),
+    (`"active","set":0,"place":0`, `"active","set":0,"place":2`),
+    (`"active","set":0`, `"active","set":72057594037927935`),
+    (`"active","set":0`, `"active","set":-1`),
+  )
+
+  expect json.decode<Study>(saved.replace(good, bad)) fails json.Error { .. }
+}
