@@ -1,0 +1,12 @@
+import system { FakeLog, FakeStdout }
+
+test "Ed gets the order that Bo left, and restores balance" {
+  var stdout = FakeStdout.new()
+  code = with Console = edit stdout, Log = FakeLog.new() { main() }
+  printed = stdout.out.utf8_lossy()
+  expect code == 0
+  expect printed.contains("Bo tastes water, juice, cola, tonic\n")
+  expect printed.contains("1 more completion would restore balance:\n  water, juice, cola, tonic\n")
+  expect printed.contains("Ed tastes water, juice, cola, tonic\n")
+  expect printed.ends_with("\n\nBalanced.\n")
+}
