@@ -1,0 +1,44 @@
+// Runs studies that are far larger than a real one through every call.
+
+import counterbalance { Study }
+import json
+import random
+
+data Wrong { what: Text }
+
+// One participant in five drops out, a while after enrolling.
+fn run(condition_count: Int, enrollments: Int) {
+  start = Clock.monotonic()
+  var study = Study(List.filled_by(condition_count, number => "sample {number}"))
+  var rng = random.new(1)
+  lag = 50
+  for number in 0..enrollments + lag {
+    if number < enrollments { _ = study.enroll("{number}", limit => rng.below(limit)) }
+    if number < lag { continue }
+    if rng.below(5) == 0 {
+      study.abandon("{number - lag}")
+    } else {
+      study.complete("{number - lag}")
+    }
+  }
+
+  for number in 0..study.report().completions_to_finish {
+    study.complete(study.enroll("late {number}", limit => rng.below(limit)).id)
+  }
+
+  if not study.report().is_balanced { fail Wrong { what: "it isn't balanced" } }
+  for set in 0..study.sets.size {
+    if study.completed_set(set) is none { fail Wrong { what: "set {set} isn't completed" } }
+  }
+
+  if json.decode<Study>(json.encode(study)) != study { fail Wrong { what: "it doesn't read back" } }
+  Console.print(
+    "{condition_count} conditions, {enrollments} enrollments: {Clock.monotonic() - start}"
+  )
+}
+
+fn main() {
+  run(2, 100_000)
+  run(12, 100_000)
+  run(301, 2_000)
+}
