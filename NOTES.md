@@ -2,7 +2,8 @@
 
 ## Open questions
 - **Which completions "would restore balance"?** The spec doesn't say whether that means the
-  fewest that would do, or all that the opened sets still lack. A report gives both numbers.
+  fewest that would do, or all that the opened sets still lack. A report gives both numbers, and
+  takes the first to mean the fewest that make whole sets.
 - **May a finished participant be excluded later,** say for failing an attention check? The spec
   speaks only of dropouts, so a completion is final.
 
@@ -15,3 +16,19 @@
 6. A report counts exactly the participants who finished, and the completions that it asks for do
    restore balance.
 7. A call that is refused changes nothing.
+
+## Other rules
+- The earliest free order goes next: by set, then by place, whenever it was abandoned. So an
+  abandoned order also comes before one that nobody has had.
+- A set is opened when every order is held, without waiting for the holders to finish.
+- Ids are compared exactly, and any text is one. "ann" and "Ann" are two people.
+- Condition names that differ only in case, in surrounding space or in how an accent was typed count
+  as repeats. They're kept as they were written.
+- One condition is allowed, and its set has one order.
+- A study in which nobody has finished counts as balanced. What a dropout saw is never counted.
+- For `needed_orders`, sets that have the same orders are pooled, so AB from one set and BA from the
+  next balance each other. A set of which nothing is finished needs nothing.
+- Opening a set draws n - 1 numbers to shuffle the n conditions, and then one fewer than the set's
+  size to shuffle its orders. The same numbers always give the same orders.
+- `participants()` and a saved study list people in the order that they enrolled. Loading depends on
+  that order.

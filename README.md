@@ -1,4 +1,116 @@
 # counterbalance
 
-Gives participants randomized orders of conditions, so that position and the preceding condition
-are both balanced.
+A Stet package that gives participants randomized orders of conditions, so that position and the
+preceding condition are both balanced.
+
+Tasters judge a sample differently when it comes first, or follows something bitter. A *set* of
+orders built from a Williams square cancels both effects: each condition fills each position equally
+often, and directly follows each other condition equally often. The package hands out a set's orders
+as people enroll, reissues those that dropouts leave, and reports how far you are from balance.
+
+## Start here
+
+Add the package to your program with `stet add PATH/TO/THIS/FOLDER lab/counterbalance`.
+
+```stet
+import lab/counterbalance { Study }
+
+fn main() {
+  var study = Study(["cola", "tonic", "water", "juice"])
+  for name in ["Ann", "Bo", "Cy", "Di"] {
+    taster = study.enroll(name, limit => Random.below(limit))
+    Console.print("{name} tastes {taster.order.join(", ")}")
+  }
+
+  for name in ["Ann", "Cy", "Di"] { study.complete(name) }
+  study.abandon("Bo")  // The next to enroll gets Bo's order.
+  Console.print("{study.report()}")
+}
+```
+
+The report looks like this, with counts that depend on the draw:
+
+```text
+3 completed, 0 active, 1 abandoned
+
+Position  1  2  3  4
+cola      1  1  0  1
+tonic     1  1  1  0
+water     0  1  1  1
+juice     1  0  1  1
+
+Followed by  cola  tonic  water  juice
+cola            0      0      1      1
+tonic           1      0      1      1
+water           1      1      0      0
+juice           0      1      1      0
+
+Not balanced. 1 more completion would restore balance:
+  water, juice, cola, tonic
+Finishing every opened set takes 1 more.
+```
+
+[demo/main.stet](demo/main.stet) goes on to save the study, load it and replace Bo. Build it with
+`stet build demo/main.stet -o tmp/demo`, and run `tmp/demo`.
+
+## Calls
+
+| Call | What it does |
+|-|-|
+| `Study(conditions)` | Starts a study. It refuses an empty list, a blank name and a repeated name. |
+| `enroll(id, random_below)` | Gives a newcomer an order, and returns the `Participant`. It refuses an id that has ever enrolled. |
+| `complete(id)`, `abandon(id)` | Record that an active participant finished, or dropped out. Both are final. |
+| `participant(id)`, `participants()` | Return one participant or all, each with `id`, `status`, `set`, `place` and `order`. |
+| `set_size()` | The orders in a set: n for an even number n of conditions, and 2n for an odd one above 1. Plan to recruit a multiple of it. |
+| `conditions`, `sets` | The names, and the orders of each set that has been opened. |
+| `completed_set(set)` | Returns those who finished a set, or none while one of its orders is unfinished. |
+| `report()` | Returns a `Report`, which prints as above. |
+| `json.encode(study)`, `json.decode<Study>(text)` | Save a study and load it. |
+
+Sets, places and positions count from 0, except in the printed report. A refused call fails with a
+`Problem`.
+
+**Random numbers** come from you. `random_below(limit)` has to return a number that's at least 0 and
+below `limit`, and it's called only when a set is opened. Pass `limit => Random.below(limit)` for
+orders that nobody can predict, or `limit => rng.below(limit)`, with `var rng = random.new(seed)`,
+for ones that you can reproduce. If your closure fails, so does `enroll`. A saved study doesn't
+include your generator.
+
+**A report** counts only those who finished. Its `position_counts[c][p]` is how many had condition c
+in position p, and `neighbor_counts[a][b]` is how many had b directly after a, where conditions are
+numbered as you listed them. It says what's missing in two ways:
+
+- `completions_to_balance()` is 0 if the counts are balanced. Otherwise it's the fewest completions
+  that would make whole sets of the finished orders, and `needed_orders` lists them. It takes just
+  those, since finishing some other order tips the counts again.
+- `completions_to_finish` is how many orders of the opened sets are unfinished. That's the number to
+  recruit by: subtract `active`, enroll that many, and the study is balanced once everyone finishes.
+
+## What's proved
+
+For any number of conditions, any random numbers and any sequence of calls:
+
+- In every completed set, each condition fills each position equally often, and directly follows
+  each other condition equally often. A set counts as completed just when each of its orders has
+  been finished.
+- Nobody sees a condition twice: an order has each condition once, and an id can't enroll again.
+  Any new id is accepted, if the random numbers are in range.
+- A new set is opened only when every dropout's order has been reissued.
+- Apart from dropouts, no two participants have the same place in a set. Enrolling, finishing or
+  dropping out changes nobody else's order or status, and a refused call changes nothing.
+- A report's `position_counts`, `neighbor_counts`, `completed` and `is_balanced` are exact.
+
+**Checked at run time:** each random number's range, and a saved study as it's loaded, which is
+refused if a set is unbalanced or two people hold one place. Indexes and arithmetic that aren't
+proved safe are checked too.
+
+**Only tested:**
+
+- That `needed_orders` and `completions_to_finish` restore balance, and the report's other numbers,
+  against a plain model. That no fewer completions would do is tested by a full search of small
+  studies with 2, 3 and 4 conditions. With more, pieces of different sets can balance each other by
+  luck, which a report notices once it has happened but doesn't foresee.
+- That the shuffle is fair (over every draw for four conditions), and which free order goes next.
+- Which lists of conditions are accepted, the printed report, and that a saved study loads unchanged.
+- Size: test/large.stet enrolls 100,000 people with 12 conditions, and reports, saves and loads, in
+  about a second.
