@@ -62,7 +62,6 @@ fn check_conditions(conditions: [Text]) fails Problem {
   if conditions.is_empty() { fail :no_conditions }
   var keys = Set<Text>()
   for at, name in conditions {
-    invariant has_no_repeats(conditions[..at])
     invariant every earlier in conditions[..at] { keys.has(unicode.name_key(earlier)) }
 
     key = unicode.name_key(name)

@@ -3,8 +3,8 @@
 
 part proofs/order_set
 
-import ./balance { Order, has_each_once, has_no_repeats, is_at, is_balanced, is_balanced_set }
-import ./balance { is_directly_after, neighbor_count, position_count }
+import ./balance { Order, has_each_once, has_no_repeats, is_balanced_set }
+import ./balance { neighbor_count, position_count }
 import ./problem { Problem }
 import ./williams
 
@@ -17,7 +17,6 @@ pub fn draw<E>(conditions: [Text], random_below: fn(Int) -> Int fails E) -> List
 
   var labels = copy conditions
   shuffle(edit labels, random_below)
-  proof shuffled_names_are_the_same(labels, conditions)
 
   var orders = williams.rows(labels)
   spec rows = orders

@@ -61,7 +61,6 @@ fn is_sound_set(orders: [Order], conditions: [Text]) -> Bool {
 
     if order.sorted() != sorted { return false }
     proof permutation_transitive(order, sorted, conditions)
-    proof order_set.shuffled_names_are_the_same(order, conditions)
   }
 
   Tally.of(orders, conditions).is_balanced

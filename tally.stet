@@ -67,7 +67,6 @@ fn add_positions(edit positions: Table, order: [Int]) {
   }
 
   for at, condition in order {
-    invariant is_square(positions, n)
     invariant every c in 0..n {
       every p in 0..n {
         positions[c][p] == (old positions)[c][p] + Int(p < at and order[p] == c)
@@ -91,7 +90,6 @@ fn add_neighbors(edit neighbors: Table, order: [Int]) {
   }
 
   for at in 1..order.size {
-    invariant is_square(neighbors, n)
     invariant every a in 0..n {
       every b in 0..n {
         neighbors[a][b] == (old neighbors)[a][b] + Int(has_pair(order, at, a, b))

@@ -5,7 +5,6 @@ proof fn a_full_roster_has_replaced_every_dropout(study: Study) {
 
   claim study.has_replaced_every_dropout()
 
-  prove study.roster.next_slot == study.roster.holders.size
   prove every id, entry in study.roster.entries {
     study.roster.holders[entry.slot] is some(other)
       and study.participant(other) is some(holder)

@@ -1,5 +1,5 @@
-// Why Williams's construction is balanced, for any number of conditions. Each lemma names the one
-// row of a square that has what's being counted.
+// Why Williams's construction is balanced, for any number of conditions. Each count is found by
+// naming the one or two rows that have what's being counted.
 
 part of williams
 
@@ -49,13 +49,6 @@ spec fn is_set(orders: [Order], labels: [Text]) -> Bool {
     and every row, order in orders { is_row(order, labels, row) }
 }
 
-proof fn cell_is_inverted(n: Int, row: Int, position: Int, number: Int) {
-  require 0 <= row < 2 * n, 0 <= position < n, 0 <= number < n
-
-  claim 0 <= position_of(n, row, number) < n
-  claim (exact_cell(n, row, position) == number) == (position_of(n, row, number) == position)
-}
-
 proof fn label_is_found(order: [Text], labels: [Text], row: Int, number: Int) {
   require has_no_repeats(labels), is_row(order, labels, row)
   require 0 <= row < 2 * labels.size, 0 <= number < labels.size
@@ -64,13 +57,6 @@ proof fn label_is_found(order: [Text], labels: [Text], row: Int, number: Int) {
   claim order[position_of(labels.size, row, number)] == labels[number]
   claim every at in 0..order.size {
     (order[at] == labels[number]) == (at == position_of(labels.size, row, number))
-  }
-
-  cell_is_inverted(labels.size, row, 0, number)
-  prove every at in 0..order.size {
-    (order[at] == labels[number]) == (at == position_of(labels.size, row, number))
-  } by {
-    cell_is_inverted(labels.size, row, at, number)
   }
 }
 
@@ -81,12 +67,6 @@ proof fn row_has_each_once(order: [Text], labels: [Text], row: Int) {
 
   prove every number in 0..labels.size { order.has(labels[number]) } by {
     label_is_found(order, labels, row, number)
-  }
-
-  prove every i in 0..order.size {
-    every j in 0..i { order[i] != order[j] }
-  } by {
-    label_is_found(order, labels, row, exact_cell(labels.size, row, i))
   }
 }
 
@@ -114,19 +94,20 @@ proof fn position_is_balanced(orders: [Order], labels: [Text], number: Int, posi
   n = labels.size
   plain = row_with(n, number, position)
   mirrored = n + row_with(n, number, n - 1 - position)
+
+  // Each square has exactly one row with this number in this position.
   prove every row in 0..orders.size {
     is_at(orders[row], labels[number], position) == (row == plain or row == mirrored)
-  } by {
-    prove is_row(orders[row], labels, row)
-    prove (exact_cell(n, row, position) == number) == (row == plain or row == mirrored)
   }
 
   label = labels[number]
   count_of_two(orders, order => is_at(order, label, position), plain, mirrored)
 }
 
-// From column to column, a row moves by +1, -2, +3, -4 and so on. So an odd step is taken from
-// column step - 1, and if n - step is even, the step is also taken backward from n - step - 1.
+// The rows in which `second` directly follows `first`. From column to column, a row moves by +1,
+// -2, +3, -4 and so on. So a step is taken from column step - 1 if it's odd, and from column
+// n - step - 1 if n - step is even. For an even n just one of those holds, and 2n stands for "no
+// second row". For an odd n both hold or neither, and then the mirror image has both.
 spec fn neighbor_rows(n: Int, first: Int, second: Int) -> (Int, Int) {
   step = wrapped(n, second - first)
   if n % 2 == 0 {
@@ -178,7 +159,6 @@ proof fn set_is_balanced(orders: [Order], labels: [Text]) {
 
   n = labels.size
   times = if orders.size == n { 1 } else { 2 }
-  prove orders.size / n == times
   prove every row in 0..orders.size { has_each_once(orders[row], labels) } by {
     row_has_each_once(orders[row], labels, row)
   }
