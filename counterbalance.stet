@@ -72,7 +72,13 @@ fn check_conditions(conditions: [Text]) fails Problem {
 
 // How many completions make up a set: as many as there are conditions, or twice as many if that's
 // an odd number above 1.
-pub fn Study.set_size(self) -> Int { williams.set_size(@conditions.size) }
+pub fn Study.set_size(self) -> Int {
+  spec n = @conditions.size
+  claim result == if n > 1 and n % 2 == 1 { 2 * n } else { n }
+  claim every orders in @sets { orders.size == result }
+
+  williams.set_size(@conditions.size)
+}
 
 // Gives a newcomer the earliest order that nobody holds, and opens a set if there's no such order.
 // `random_below(limit)` has to return a random number that's at least 0 and below `limit`. It's
@@ -95,11 +101,16 @@ pub fn Study.enroll<E>(edit self, id: Str, random_below: fn(Int) -> Int fails E)
     other == id or @participant(other) == (old self).participant(other)
   }
 
+  // The newcomer gets the earliest free order, and a set is opened only to hand out its first one.
+  claim if succeeds { (old self).is_earliest_free(result.set, result.place) }
+  claim if succeeds { @sets.size == max(old @sets.size, result.set + 1) }
+
   // A set is opened only once every dropout has been replaced.
   claim if @sets.size > old @sets.size { (old self).has_replaced_every_dropout() }
 
   if @roster.entries.has(id) { fail Problem.already_enrolled(id) }
   slot = @roster.next_slot
+  proof next_slot_is_earliest_free(self)
   if slot / @set_size() == @sets.size {
     proof a_full_roster_has_replaced_every_dropout(self)
     @sets.push(order_set.draw(@conditions, random_below))
@@ -219,6 +230,26 @@ pub spec fn Study.is_finished(self, set: Int) -> Bool {
         and person.place == place
     }
   }
+}
+
+// Someone who is active or has finished has this order.
+pub spec fn Study.is_held(self, set: Int, place: Int) -> Bool {
+  any id: Text {
+    @participant(id) is some(person)
+      and person.status != :abandoned
+      and person.set == set
+      and person.place == place
+  }
+}
+
+// Nobody holds this order, and each one before it is held, going by set and then by place.
+pub spec fn Study.is_earliest_free(self, set: Int, place: Int) -> Bool {
+  0 <= place < @set_size()
+    and not @is_held(set, place)
+    and (every earlier in 0..place { @is_held(set, earlier) })
+    and every earlier_set in 0..set {
+      every any_place in 0..@set_size() { @is_held(earlier_set, any_place) }
+    }
 }
 
 // Each dropout's order is now with someone who is active or has finished.
