@@ -1,6 +1,8 @@
 // What it means for orders to be balanced. Claims are written in these terms, which know nothing of
 // how the orders are made.
 
+part proofs/balance
+
 // The conditions in the sequence in which one participant meets them.
 pub type Order = List<Text>
 

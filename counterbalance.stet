@@ -17,6 +17,7 @@ import ./order_set
 import ./problem
 import ./report
 import ./roster { Entry, Roster }
+import ./selection { all_orders, orders_where }
 import ./tally { Tally, is_tally_of }
 import ./williams
 
@@ -191,7 +192,18 @@ pub fn Study.report(self) -> Report {
   claim is_tally_of(result.position_counts, result.neighbor_counts, seen, @conditions)
   claim result.is_balanced == is_balanced(seen, @conditions, seen.size / @conditions.size)
 
+  claim result.active == @participants().count(person => person.status == :active)
+  claim result.abandoned == @participants().count(person => person.status == :abandoned)
+
+  // Finishing every order that's unfinished restores balance.
+  spec unfinished = unfinished_orders(@sets, @participants())
+  claim result.completions_to_finish == unfinished.size
+  claim is_balanced_set(seen + unfinished, @conditions)
+
   people = @participants()
+  proof finished_and_unfinished_are_all(self, people)
+  proof balance.whole_sets_are_balanced(@sets, @conditions)
+  proof balance.reordering_keeps_balance(seen + unfinished, all_orders(@sets), @conditions)
   finished = people.filter(person => person.status == :completed).map(person => person.order)
   counts = Tally.of(finished, @conditions)
   Report {
@@ -218,6 +230,17 @@ fn Study.describe(self, id: Str, entry: Entry) -> Participant {
   set = entry.slot / @set_size()
   place = entry.slot % @set_size()
   Participant { id, status: entry.status, set, place, order: @sets[set][place] }
+}
+
+// The orders of these sets that none of these people has finished.
+pub spec fn unfinished_orders(sets: [List<Order>], people: [Participant]) -> [Order] {
+  orders_where(sets, (set, place) => not has_finisher(people, set, place))
+}
+
+pub spec fn has_finisher(people: [Participant], set: Int, place: Int) -> Bool {
+  any person in people {
+    person.status == :completed and person.set == set and person.place == place
+  }
 }
 
 // Someone has finished each of this set's orders.

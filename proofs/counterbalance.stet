@@ -45,3 +45,79 @@ proof fn a_full_roster_has_replaced_every_dropout(study: Study) {
       and holder.place == dropout.place
   }
 }
+
+spec fn finished_orders(people: [Participant]) -> [Order] {
+  people.filter(person => person.status == :completed).map(person => person.order)
+}
+
+// Each has the order of their set and place, and no two finished the same one.
+spec fn fit(people: [Participant], sets: [List<Order>]) -> Bool {
+  (every person in people {
+    person.set < sets.size
+      and person.place < sets[person.set].size
+      and person.order == sets[person.set][person.place]
+  })
+    and every later in 0..people.size {
+      every earlier in 0..later {
+        people[later].status != :completed
+          or people[earlier].status != :completed
+          or people[later].set != people[earlier].set
+          or people[later].place != people[earlier].place
+      }
+    }
+}
+
+// Going by place finds the same finished orders as going by person.
+proof fn places_agree_with_people(
+  sets: [List<Order>],
+  people: [Participant],
+  is_finished: fn(Int, Int) -> Bool,
+) {
+  require fit(people, sets)
+  require every set, orders in sets {
+    every place in 0..orders.size { is_finished(set, place) == has_finisher(people, set, place) }
+  }
+
+  claim is_permutation(orders_where(sets, is_finished), finished_orders(people))
+
+  if people.last() is some(last) {
+    earlier = people[..people.size - 1]
+    if last.status == :completed {
+      places_agree_with_people(sets, earlier, (set, place) => has_finisher(earlier, set, place))
+      selection.one_more_passes(
+        sets,
+        (set, place) => has_finisher(earlier, set, place),
+        is_finished,
+        last.set,
+        last.place,
+      )
+    } else {
+      places_agree_with_people(sets, earlier, is_finished)
+    }
+  } else {
+    selection.nothing_passes(sets, is_finished)
+  }
+}
+
+proof fn finished_and_unfinished_are_all(study: Study, people: [Participant]) {
+  require every person in people { study.participant(person.id) == person }
+  require people.all_distinct(person => person.id)
+
+  claim fit(people, study.sets)
+  claim is_permutation(
+    finished_orders(people) + unfinished_orders(study.sets, people),
+    all_orders(study.sets),
+  )
+  claim all_orders(study.sets).size == study.sets.size * study.set_size()
+
+  prove fit(people, study.sets)
+
+  selection.count_all_orders(study.sets, study.set_size())
+
+  places_agree_with_people(study.sets, people, (set, place) => has_finisher(people, set, place))
+  selection.opposite_tests_share_out(
+    study.sets,
+    (set, place) => has_finisher(people, set, place),
+    (set, place) => not has_finisher(people, set, place),
+  )
+}
