@@ -14,6 +14,7 @@ import json { Json }
 import unicode
 import ./balance { has_each_once, has_no_repeats, is_balanced, is_balanced_set }
 import ./order_set
+import ./pools
 import ./problem
 import ./report
 import ./roster { Entry, Roster }
@@ -200,12 +201,34 @@ pub fn Study.report(self) -> Report {
   claim result.completions_to_finish == unfinished.size
   claim is_balanced_set(seen + unfinished, @conditions)
 
+  // So does finishing just the orders that it asks for. It asks for none if there's balance
+  // already, and for none more often than it's unfinished.
+  claim is_balanced_set(seen + result.needed_orders, @conditions)
+  claim result.needed_orders.is_empty() == result.is_balanced
+  claim every order in result.needed_orders {
+    result.needed_orders.count_of(order) <= unfinished.count_of(order)
+  }
+
   people = @participants()
   proof finished_and_unfinished_are_all(self, people)
   proof balance.whole_sets_are_balanced(@sets, @conditions)
   proof balance.reordering_keeps_balance(seen + unfinished, all_orders(@sets), @conditions)
   finished = people.filter(person => person.status == :completed).map(person => person.order)
   counts = Tally.of(finished, @conditions)
+  proof roster_agrees_with_people(self, people)
+  spec by_place = pools.finished_in(@sets, @set_size(), @roster)
+
+  // Parts of different sets can happen to balance each other, and then nothing is needed.
+  needed_orders = if counts.is_balanced {
+    []
+  } else {
+    pools.orders_for_whole_sets(@sets, @roster, proof_only(@conditions))
+  }
+
+  proof if not counts.is_balanced {
+    balance.reordering_keeps_balance(seen + needed_orders, by_place + needed_orders, @conditions)
+  }
+
   Report {
     conditions: @conditions,
     active: people.count(person => person.status == :active),
@@ -214,12 +237,7 @@ pub fn Study.report(self) -> Report {
     position_counts: counts.positions,
     neighbor_counts: counts.neighbors,
     is_balanced: counts.is_balanced,
-    // Parts of different sets can happen to balance each other, and then nothing is needed.
-    needed_orders: if counts.is_balanced {
-      []
-    } else {
-      report.orders_for_whole_sets(@sets, @roster)
-    },
+    needed_orders,
     completions_to_finish: @sets.size * @set_size() - finished.size,
   }
 }

@@ -2,7 +2,6 @@
 
 import unicode
 import ./balance { Order }
-import ./roster { Roster }
 
 // In the tables, a condition's number is its index in `conditions`, and only participants who
 // finished are counted.
@@ -64,27 +63,4 @@ fn verdict(report: Report) -> Text {
   }
 
   lines.join("\n")
-}
-
-// Returns the fewest orders that make whole sets of those that have been finished. Sets with the
-// same orders are pooled, as is always possible with two or three conditions: AB from one set and
-// BA from the next balance each other. A set of which nothing is finished needs nothing.
-pub fn orders_for_whole_sets(sets: [List<Order>], roster: Roster) -> List<Order> {
-  var pools = Map<List<Order>, List<Int>>()
-  for set, orders in sets {
-    places = List.filled_by(orders.size, place => place).sorted_by(place => orders[place][..])
-    edit counts =
-      pools.get_or_insert(places.map(place => orders[place]), List.filled(orders.size, 0))
-    for rank, place in places {
-      if roster.finisher(set * orders.size + place) is not none { counts[rank] += 1 }
-    }
-  }
-
-  var needed = List<Order>()
-  for orders, counts in pools {
-    most = counts.max() else panic("a set has at least one order")
-    for rank, order in orders { needed.grow_by(most - counts[rank], order) }
-  }
-
-  needed
 }

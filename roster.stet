@@ -84,6 +84,8 @@ pub fn Roster.abandon(edit self, id: Str) fails Problem {
 
 // Returns who finished this slot's order, if anyone has.
 pub fn Roster.finisher(self, slot: Int) -> Str? {
+  claim (result is not none) == @is_finished(slot)
+
   id = try try @holders.get(slot)
   if @entries[id].status == :completed { id } else { none }
 }
@@ -95,6 +97,13 @@ fn Roster.active_slot(self, id: Str) -> Size fails Problem {
     :completed => fail :already_completed(id)
     :abandoned => fail :already_abandoned(id)
   }
+}
+
+pub spec fn Roster.is_finished(self, slot: Int) -> Bool {
+  0 <= slot < @holders.size
+    and @holders[slot] is some(id)
+    and @entries.get(id) is some(entry)
+    and entry.status == :completed
 }
 
 pub spec fn others_are_unchanged(before: Roster, after: Roster, id: Text) -> Bool {

@@ -7,6 +7,10 @@ pub spec fn all_orders(sets: [List<Order>]) -> [Order] { sets.flat_map(orders =>
 
 // The orders whose set and place pass a test.
 pub spec fn orders_where(sets: [List<Order>], passes: fn(Int, Int) -> Bool) -> [Order] {
+  claim every order in result {
+    any orders in sets { orders.has(order) }
+  }
+
   last = sets.last() else return []
   orders_where(sets[..sets.size - 1], passes) + orders_of_set_where(last, sets.size - 1, passes)
 }
@@ -16,6 +20,8 @@ pub spec fn orders_of_set_where(
   set: Int,
   passes: fn(Int, Int) -> Bool,
 ) -> [Order] {
+  claim every order in result { orders.has(order) }
+
   last = orders.last() else return []
   earlier = orders_of_set_where(orders[..orders.size - 1], set, passes)
   if passes(set, orders.size - 1) { earlier + [last] } else { earlier }

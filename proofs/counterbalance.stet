@@ -121,3 +121,48 @@ proof fn finished_and_unfinished_are_all(study: Study, people: [Participant]) {
     (set, place) => not has_finisher(people, set, place),
   )
 }
+
+proof fn roster_agrees_with_people(study: Study, people: [Participant]) {
+  require fit(people, study.sets), every person in people { study.participant(person.id) == person }
+  require every id: Text {
+    if study.participant(id) is some(person) { people.has(person) }
+  }
+
+  size = study.set_size()
+  claim is_permutation(pools.finished_in(study.sets, size, study.roster), finished_orders(people))
+
+  prove every set in 0..study.sets.size {
+    every place in 0..size {
+      study.roster.is_finished(set * size + place) == has_finisher(people, set, place)
+    }
+  } by {
+    slot = set * size + place
+    prove slot / size == set and slot % size == place
+    if study.roster.is_finished(slot) and study.roster.holders[slot] is some(id) {
+      prove study.participant(id) is some(person)
+        and person.set == set
+        and person.place == place
+        and people.has(person)
+    }
+  }
+
+  slots_agree_with_people(study.sets, size, study.roster, people)
+}
+
+proof fn slots_agree_with_people(
+  sets: [List<Order>],
+  size: Int,
+  roster: Roster,
+  people: [Participant],
+) {
+  require fit(people, sets), every orders in sets { orders.size == size }
+  require every set in 0..sets.size {
+    every place in 0..size {
+      roster.is_finished(set * size + place) == has_finisher(people, set, place)
+    }
+  }
+
+  claim is_permutation(pools.finished_in(sets, size, roster), finished_orders(people))
+
+  places_agree_with_people(sets, people, (set, place) => roster.is_finished(set * size + place))
+}
