@@ -103,6 +103,8 @@ pub fn Study.enroll<E>(edit self, id: Str, random_below: fn(Int) -> Int fails E)
     other == id or @participant(other) == (old self).participant(other)
   }
 
+  claim if succeeds { @participants() == old @participants() + [result] }
+
   // The newcomer gets the earliest free order, and a set is opened only to hand out its first one.
   claim if succeeds { (old self).is_earliest_free(result.set, result.place) }
   claim if succeeds { @sets.size == max(old @sets.size, result.set + 1) }
@@ -119,12 +121,16 @@ pub fn Study.enroll<E>(edit self, id: Str, random_below: fn(Int) -> Int fails E)
   }
 
   @roster.enroll(id)
+  proof newcomer_is_listed_last(old self, self, @describe(id, Entry { slot, status: :active }))
   @describe(id, Entry { slot, status: :active })
 }
 
 // Records that an active participant went through their whole order.
 pub fn Study.complete(edit self, id: Str) fails Problem {
   claim ends_only(old self, self, id, :completed, succeeds)
+  claim if succeeds {
+    @participants() == with_status(old @participants(), id, :completed)
+  }
 
   @roster.complete(id)
 }
@@ -132,6 +138,9 @@ pub fn Study.complete(edit self, id: Str) fails Problem {
 // Records that an active participant dropped out, which frees their order for someone else.
 pub fn Study.abandon(edit self, id: Str) fails Problem {
   claim ends_only(old self, self, id, :abandoned, succeeds)
+  claim if succeeds {
+    @participants() == with_status(old @participants(), id, :abandoned)
+  }
 
   @roster.abandon(id)
 }
@@ -148,6 +157,8 @@ pub fn Study.participants(self) -> List<Participant> {
   }
 
   claim result.all_distinct(person => person.id)
+  claim result.size == @roster.entries.size
+    and every at, person in result { person.id == @roster.entries.entry_list()[at].key }
 
   @roster.entries.map((id, entry) => @describe(id, entry))
 }
@@ -305,6 +316,11 @@ pub spec fn Study.has_replaced_every_dropout(self) -> Bool {
       }
     }
   }
+}
+
+// The same people in the same sequence, with one's status changed.
+pub spec fn with_status(people: [Participant], id: Text, status: Status) -> [Participant] {
+  people.map(person => if person.id == id { Participant { ..person, status } } else { person })
 }
 
 // An active participant gets the status, and nothing else changes. For anyone else, the call is

@@ -59,6 +59,8 @@ pub fn Roster.enroll(edit self, id: Str) {
 
   claim @entries.get(id) == Entry { slot: old @next_slot, status: :active }
   claim others_are_unchanged(old self, self, id)
+  claim @entries.entry_list()
+    == old @entries.entry_list() + [MapEntry { key: id, value: @entries[id] }]
   claim @holders.size == max(old @holders.size, old @next_slot + 1)
 
   slot = @next_slot

@@ -46,6 +46,24 @@ proof fn a_full_roster_has_replaced_every_dropout(study: Study) {
   }
 }
 
+proof fn newcomer_is_listed_last(before: Study, after: Study, newcomer: Participant) {
+  require after.roster.entries.size == before.roster.entries.size + 1
+  require before.roster.entries.entry_list().is_prefix_of(after.roster.entries.entry_list())
+  require after.roster.entries.entry_list()[before.roster.entries.size].key == newcomer.id
+  require not before.roster.entries.has(newcomer.id), after.participant(newcomer.id) == newcomer
+  require every other: Text {
+    other == newcomer.id or after.participant(other) == before.participant(other)
+  }
+
+  claim after.participants() == before.participants() + [newcomer]
+
+  prove every at in 0..before.roster.entries.size {
+    after.participants()[at] == before.participants()[at]
+  } by {
+    prove after.participants()[at].id == before.participants()[at].id
+  }
+}
+
 spec fn finished_orders(people: [Participant]) -> [Order] {
   people.filter(person => person.status == :completed).map(person => person.order)
 }
