@@ -212,6 +212,11 @@ pub fn Study.report(self) -> Report {
   claim result.completions_to_finish == unfinished.size
   claim is_balanced_set(seen + unfinished, @conditions)
 
+  // Those that aren't with an active participant are waiting for a recruit.
+  claim result.completions_to_finish == @sets.size * @set_size() - result.completed
+  claim result.completions_to_finish >= result.active
+  claim (result.completions_to_finish == result.active) == @is_full()
+
   // So does finishing just the orders that it asks for. It asks for none if there's balance
   // already, and for none more often than it's unfinished.
   claim is_balanced_set(seen + result.needed_orders, @conditions)
@@ -226,6 +231,7 @@ pub fn Study.report(self) -> Report {
   proof balance.reordering_keeps_balance(seen + unfinished, all_orders(@sets), @conditions)
   finished = people.filter(person => person.status == :completed).map(person => person.order)
   counts = Tally.of(finished, @conditions)
+  proof count_holders(self, people)
   proof roster_agrees_with_people(self, people)
   spec by_place = pools.finished_in(@sets, @set_size(), @roster)
 
@@ -291,6 +297,13 @@ pub spec fn Study.is_held(self, set: Int, place: Int) -> Bool {
       and person.status != :abandoned
       and person.set == set
       and person.place == place
+  }
+}
+
+// Every order of the opened sets is held.
+pub spec fn Study.is_full(self) -> Bool {
+  every set in 0..@sets.size {
+    every place in 0..@set_size() { @is_held(set, place) }
   }
 }
 

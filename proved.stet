@@ -1,6 +1,6 @@
 // Laws of the package, in terms of what its users can call. Nothing imports this file.
 
-import ./counterbalance { Study }
+import ./counterbalance { Participant, Study, with_status }
 
 // Nobody who is active or has finished shares their place in a set with anyone but a dropout.
 pub proof fn an_order_has_one_holder(study: Study, id: Text, other_id: Text) {
@@ -19,6 +19,51 @@ pub proof fn an_order_comes_from_its_set(study: Study, id: Text) {
       and study.sets.get(person.set) is some(orders)
       and orders.get(person.place) == person.order
   }
+}
+
+// Recruiting by a report works. While `completions_to_finish` is above `active`, a newcomer closes
+// that gap by one, and adds nothing to what has to be finished.
+pub fn a_recruit_closes_the_gap(edit study: Study, id: Str) -> Bool {
+  claim if succeeds { result }
+
+  before = study.report()
+  _ = study.enroll(id, limit => Random.below(limit))
+  after = study.report()
+  before.completions_to_finish == before.active
+    or (after.completions_to_finish == before.completions_to_finish
+      and after.active == before.active + 1)
+}
+
+// Each completion takes one off both numbers.
+pub fn a_completion_counts_down(edit study: Study, id: Str) -> Bool {
+  claim if succeeds { result }
+
+  before = study.report()
+  spec people = study.participants()
+  study.complete(id)
+  proof one_more_has_finished(people, study.participants(), id)
+  after = study.report()
+  after.completions_to_finish == before.completions_to_finish - 1
+    and after.active == before.active - 1
+}
+
+proof fn one_more_has_finished(before: [Participant], after: [Participant], id: Text) {
+  require before.all_distinct(person => person.id), after == with_status(before, id, :completed)
+  require any person in before { person.id == id and person.status == :active }
+
+  claim after.count(person => person.status == :active)
+    == before.count(person => person.status == :active) - 1
+  claim after.count(person => person.status == :completed)
+    == before.count(person => person.status == :completed) + 1
+
+  if before.find_where(person => person.id == id) is some(at) {
+    prove after == before.with_item_at(at, Participant { ..before[at], status: :completed })
+  }
+}
+
+// And when nothing is left to finish, the study is balanced.
+pub proof fn a_finished_study_is_balanced(study: Study) {
+  claim if study.report() returns report { report.completions_to_finish > 0 or report.is_balanced }
 }
 
 // A function that takes a closure is proved only for the closures that the package gives it. This

@@ -2,6 +2,8 @@
 // sets. The lowest free slot is always handed out next, which is what puts an abandoned order ahead
 // of any that nobody has had.
 
+part proofs/roster
+
 import ./problem { Problem }
 
 pub type Status = active | completed | abandoned

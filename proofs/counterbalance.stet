@@ -184,3 +184,42 @@ proof fn slots_agree_with_people(
 
   places_agree_with_people(sets, people, (set, place) => roster.is_finished(set * size + place))
 }
+
+proof fn is_full_if_no_slot_is_free(study: Study) {
+  size = study.set_size()
+  claim study.is_full() == (study.roster.next_slot == study.sets.size * size)
+
+  next_slot_is_earliest_free(study)
+}
+
+// Holders and held orders pair off, so there are as many holders as orders just when all are held.
+proof fn count_holders(study: Study, people: [Participant]) {
+  require every person in people { study.participant(person.id) == person }
+  require people.all_distinct(person => person.id)
+  require every id: Text {
+    if study.participant(id) is some(person) { people.has(person) }
+  }
+
+  size = study.set_size()
+  total = study.sets.size * size
+  held = people.count(person => person.status == :active)
+    + people.count(person => person.status == :completed)
+  claim held <= total and (held == total) == study.is_full()
+
+  is_full_if_no_slot_is_free(study)
+  ids = people.filter(person => person.status != :abandoned).map(person => person.id)
+  prove ids.size == held
+  prove ids.all_distinct(id => id)
+  prove every id in ids {
+    study.roster.entries.get(id) is some(entry) and entry.status != :abandoned
+  }
+
+  prove every id, entry in study.roster.entries { entry.status == :abandoned or ids.has(id) } by {
+    prove study.participant(id) is some(person)
+      and people.has(person)
+      and person.id == id
+      and person.status == entry.status
+  }
+
+  roster.count_holders(study.roster, ids, total)
+}

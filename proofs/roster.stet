@@ -1,0 +1,21 @@
+part of roster
+
+// `ids` lists the holders. There are `slots` of them just when that many slots are all held.
+pub proof fn count_holders(roster: Roster, ids: [Text], slots: Int) {
+  require roster.holders.size <= slots, ids.all_distinct(id => id)
+  require every id in ids {
+    roster.entries.get(id) is some(entry) and entry.status != :abandoned
+  }
+
+  require every id, entry in roster.entries { entry.status == :abandoned or ids.has(id) }
+
+  claim ids.size <= slots and (ids.size == slots) == (roster.next_slot == slots)
+
+  pigeonhole_in_range(
+    ids,
+    id => if roster.entries.get(id) is some(entry) { entry.slot } else { -1 },
+    0,
+    slots,
+  )
+  if roster.next_slot == slots { pigeonhole(roster.holders, holder => holder else "", ids) }
+}
