@@ -13,20 +13,77 @@ test "the numbers shuffle the conditions, and then the orders" {
   expect spelled == ["CABD", "ADCB", "DBAC", "BCDA"]
 }
 
-test "over all the numbers that can be drawn, each place in a set gets every order equally often" {
-  var counts = Map<(Int, Order), Int>()
-  for code in 0..24 * 24 {
-    var rest = code
-    orders = draw(["A", "B", "C", "D"], limit => {
-      number = rest % limit
-      rest /= limit
-      number
-    })
+fn names(count: Int) -> List<Text> { List.filled_by(count, number => "c{number}") }
 
+fn factorial(n: Int) -> Int {
+  if n <= 1 { 1 } else { n * factorial(n - 1) }
+}
+
+// Takes the next digit off a code, so that counting through the codes makes every possible draw.
+fn next_digit(edit code: Int, limit: Int) -> Int {
+  digit = code % limit
+  code /= limit
+  digit
+}
+
+test "over all the numbers that can be drawn, each place in a set gets every order equally often" {
+  (n, size) = each((1, 1), (2, 2), (3, 6), (4, 4))
+  var counts = Map<(Int, Order), Int>(), sets = Map<List<Order>, Int>()
+  for code in 0..factorial(n) * factorial(size) {
+    var rest = code
+    orders = draw(names(n), limit => next_digit(edit rest, limit))
     for place, order in orders { counts.increment((place, order)) }
+    sets.increment(orders)
   }
 
-  expect counts.size == 4 * 24 and counts.all((_, count) => count == 24)
+  expect counts.size == size * factorial(n) and counts.all((_, count) => count == factorial(size))
+
+  // No sequence of a set's orders is favored either. With three conditions all 720 come up, so the
+  // mirrored rows are mixed in with the rest. Four have 6 squares, each in 24 sequences.
+  expect sets.size == [1, 2, 720, 6 * 24][n - 1]
+  expect Set.of(sets.values()).size == 1
+}
+
+// Five conditions already have 435 million draws, so the numbers that shuffle the orders are fixed.
+test "however the orders are shuffled, shuffling the conditions gives each place every order once" {
+  (n, size) = each((5, 10), (6, 6), (7, 14))
+  order_code = each(0, 1_234_567_891)
+  var seen = Set<(Int, Order)>()
+  for code in 0..factorial(n) {
+    var rest = code + order_code * factorial(n)
+    for place, order in draw(names(n), limit => next_digit(edit rest, limit)) {
+      expect seen.add((place, order))
+    }
+  }
+
+  expect seen.size == size * factorial(n)
+}
+
+test "a draw asks for one number for each condition and each order, but the last of each" {
+  (n, size) = each((1, 1), (2, 2), (3, 6), (4, 4), (5, 10), (8, 8), (9, 18))
+  var limits = List<Int>()
+  _ = draw(names(n), limit => {
+    limits.push(limit)
+    0
+  })
+
+  expect limits == List.filled_by(n - 1, at => n - at) + List.filled_by(size - 1, at => size - at)
+}
+
+test "any order of a set can be drawn for any place, the mirrored ones too" {
+  (n, size) = each((5, 10), (7, 14), (8, 8))
+  rows = williams.rows(names(n))
+  for row in 0..size {
+    for place in 0..size {
+      // Only one swap does anything, and it exchanges these two.
+      numbers = List.filled_by(n - 1, at => n - 1 - at) + List.filled_by(size - 1, at => {
+        last = size - 1 - at
+        if last == max(row, place) { min(row, place) } else { last }
+      })
+
+      expect drawn_from(names(n), numbers)[place] == rows[row]
+    }
+  }
 }
 
 expect drawn_from(["A"], []) == [["A"]]
