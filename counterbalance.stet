@@ -37,6 +37,7 @@ pub type Study {
   roster: Roster,
 }
   claim @conditions.size > 0 and has_no_repeats(@conditions)
+  claim are_good_names(@conditions)
 
   // Every set is balanced, and none of its orders has a condition twice.
   claim every orders in @sets {
@@ -49,6 +50,7 @@ pub type Study {
 // Starts a study with nobody in it. Two names that differ only in case, or in the space around
 // them, count as one condition that's listed twice.
 pub fn Study.new(conditions: [Text]) -> Study fails Problem {
+  claim succeeds == are_good_names(conditions)
   claim if succeeds { result.conditions == conditions and result.sets.is_empty() }
   claim if succeeds {
     every id: Text { result.participant(id) is none }
@@ -59,12 +61,18 @@ pub fn Study.new(conditions: [Text]) -> Study fails Problem {
 }
 
 fn check_conditions(conditions: [Text]) fails Problem {
+  claim succeeds == are_good_names(conditions)
   claim if succeeds { conditions.size > 0 and has_no_repeats(conditions) }
 
   if conditions.is_empty() { fail :no_conditions }
   var keys = Set<Text>()
   for at, name in conditions {
     invariant every earlier in conditions[..at] { keys.has(unicode.name_key(earlier)) }
+    invariant every seen in keys {
+      any earlier in 0..at { unicode.name_key(conditions[earlier]) == seen }
+    }
+
+    invariant at == 0 or are_good_names(conditions[..at])
 
     key = unicode.name_key(name)
     if key.is_empty() { fail :blank_condition }
@@ -265,6 +273,15 @@ fn Study.describe(self, id: Str, entry: Entry) -> Participant {
   set = entry.slot / @set_size()
   place = entry.slot % @set_size()
   Participant { id, status: entry.status, set, place, order: @sets[set][place] }
+}
+
+// There's at least one name, none is blank, and no two would be taken for the same.
+pub spec fn are_good_names(conditions: [Text]) -> Bool {
+  conditions.size > 0 and every at, name in conditions {
+    not unicode.name_key(name).is_empty() and every earlier in 0..at {
+      unicode.name_key(conditions[earlier]) != unicode.name_key(name)
+    }
+  }
 }
 
 // The orders of these sets that none of these people has finished.

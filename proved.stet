@@ -1,5 +1,6 @@
 // Laws of the package, in terms of what its users can call. Nothing imports this file.
 
+import json
 import ./counterbalance { Participant, Study, with_status }
 
 // Nobody who is active or has finished shares their place in a set with anyone but a dropout.
@@ -18,6 +19,13 @@ pub proof fn an_order_comes_from_its_set(study: Study, id: Text) {
     person.id == id
       and study.sets.get(person.set) is some(orders)
       and orders.get(person.place) == person.order
+  }
+}
+
+// Every study that's saved loads again as a copy, which has even its people in the same sequence.
+pub proof fn a_saved_study_loads_unchanged(study: Study) {
+  claim if json.encode(study) returns text and json.try_decode<Study>(text) returns loaded {
+    json.is_copy(loaded, study) and loaded == study
   }
 }
 

@@ -29,6 +29,13 @@ pub type Roster {
     }
   }
 
+  // The entries tell how the roster came about, which is what lets `restore` rebuild it.
+  claim is_history(@entries.entry_list().map(item => item.value))
+  claim @holders.size <= @entries.size
+  claim every slot in 0..@holders.size {
+    any _, entry in @entries { entry.slot == slot }
+  }
+
   // The next slot is the lowest that's free.
   claim @next_slot <= @holders.size
     and (every slot in 0..@next_slot { @holders[slot] is not none })
@@ -39,8 +46,31 @@ pub fn Roster.new() -> Roster { Roster { entries: Map(), holders: [], next_slot:
 // Rebuilds a roster from its entries. Returns none if someone is listed twice, or has a slot that
 // was already taken or was reached by skipping another.
 pub fn Roster.restore(people: [(Text, Entry)]) -> Roster? {
+  claim (result is not none)
+    == (people.all_distinct(person => person.0) and is_history(people.map(person => person.1)))
+  claim if result is some(restored) { lists(people, restored.entries) }
+
   var entries = Map<Text, Entry>(), holders = List<Text?>()
-  for (id, entry) in people {
+  for done, (id, entry) in people {
+    invariant lists(people[..done], entries)
+    invariant people[..done].all_distinct(person => person.0)
+    invariant is_history(people[..done].map(person => person.1))
+    invariant holders.size <= done
+    invariant every slot in 0..holders.size {
+      any at in 0..done { people[at].1.slot == slot }
+    }
+
+    invariant every at in 0..done {
+      people[at].1.slot < holders.size
+        and (people[at].1.status == :abandoned or holders[people[at].1.slot] == people[at].0)
+    }
+
+    invariant every slot, holder in holders {
+      if holder is some(held_by) {
+        entries.get(held_by) is some(held) and held.slot == slot and held.status != :abandoned
+      }
+    }
+
     if entries.has(id) or entry.slot > holders.size { return none }
     if entry.slot == holders.size { holders.push(none) }
     if holders[entry.slot] is not none { return none }
@@ -108,6 +138,24 @@ pub spec fn Roster.is_finished(self, slot: Int) -> Bool {
     and @holders[slot] is some(id)
     and @entries.get(id) is some(entry)
     and entry.status == :completed
+}
+
+// In the order that people enrolled, no slot is skipped, and one is handed out again only if those
+// who had it before have dropped out.
+pub spec fn is_history(entries: [Entry]) -> Bool {
+  every later, entry in entries {
+    (entry.slot == 0 or any earlier in 0..later { entries[earlier].slot + 1 == entry.slot })
+      and every earlier in 0..later {
+        entries[earlier].slot != entry.slot or entries[earlier].status == :abandoned
+      }
+  }
+}
+
+// `people` has these entries, in the same sequence.
+pub spec fn lists(people: [(Text, Entry)], entries: Map<Text, Entry>) -> Bool {
+  people.size == entries.size and every at, item in entries.entry_list() {
+    people[at].0 == item.key and people[at].1 == item.value
+  }
 }
 
 pub spec fn others_are_unchanged(before: Roster, after: Roster, id: Text) -> Bool {

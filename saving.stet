@@ -15,6 +15,8 @@ pub Study is Json { is_saved = true }
 
 pub Study is StandIn {
   fn stand_in(self) -> SavedStudy {
+    claim is_saved_form(result, self)
+
     participants = @participants().map(person => SavedParticipant {
       id: person.id,
       status: person.status,
@@ -28,12 +30,23 @@ pub Study is StandIn {
   rejection = "must be a study whose sets are balanced and whose participants fit them"
 
   fn from_stand_in(take saved: SavedStudy) -> Study? {
+    // Whatever was saved comes back as it was.
+    claim every study: Study {
+      if is_saved_form(old saved, study) { json.is_copy(result, study) }
+    }
+
+    // Nothing that's accepted is altered.
+    claim if result is some(loaded) { is_saved_form(old saved, loaded) }
+
     SavedStudy { conditions, sets, participants } = take saved
     check_conditions(conditions) catch _ { return none }
     if not sets.all(orders => is_sound_set(orders, conditions)) { return none }
 
     size = williams.set_size(conditions.size)
     if participants.any(person => person.set >= sets.size or person.place >= size) { return none }
+
+    // No slot is skipped, so this many people can't have reached a later set.
+    if participants.any(person => person.set > participants.size / size) { return none }
     restored = try Roster.restore(
       participants.map(
         person => (
@@ -43,6 +56,16 @@ pub Study is StandIn {
       )
     )
     if sets.size != restored.holders.size.ceil_div(size) { return none }
+    prove every study: Study {
+      if is_saved_form(old saved, study) {
+        identical(restored.entries.entry_list(), study.roster.entries.entry_list())
+          and restored == study.roster
+      }
+    } by {
+      prove identical(restored.entries.entry_list(), study.roster.entries.entry_list())
+      roster.entries_decide(restored, study.roster)
+    }
+
     Study { conditions, sets, roster: restored }
   }
 }
@@ -50,18 +73,32 @@ pub Study is StandIn {
 fn is_sound_set(orders: [Order], conditions: [Text]) -> Bool {
   proved require conditions.size > 0, has_no_repeats(conditions)
 
-  claim if result {
-    orders.size == williams.set_size(conditions.size) and is_balanced_set(orders, conditions)
-  }
+  claim result
+    == (orders.size == williams.set_size(conditions.size) and is_balanced_set(orders, conditions))
 
   sorted = conditions.sorted()
   if orders.size != williams.set_size(conditions.size) { return false }
   for done, order in orders {
     invariant every earlier in orders[..done] { has_each_once(earlier, conditions) }
 
+    proof if has_each_once(order, conditions) { same_names_sort_alike(order, conditions) }
     if order.sorted() != sorted { return false }
     proof permutation_transitive(order, sorted, conditions)
   }
 
   Tally.of(orders, conditions).is_balanced
+}
+
+pub spec fn is_saved_form(saved: SavedStudy, study: Study) -> Bool {
+  size = study.set_size()
+  saved.conditions == study.conditions
+    and saved.sets == study.sets
+    and saved.participants.size == study.roster.entries.size
+    and every at, item in study.roster.entries.entry_list() {
+      person = saved.participants[at]
+      person.id == item.key
+        and person.status == item.value.status
+        and person.place < size
+        and person.set * size + person.place == item.value.slot
+    }
 }

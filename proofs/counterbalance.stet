@@ -223,3 +223,12 @@ proof fn count_holders(study: Study, people: [Participant]) {
 
   roster.count_holders(study.roster, ids, total)
 }
+
+proof fn same_names_sort_alike(order: [Text], conditions: [Text]) {
+  require has_each_once(order, conditions), has_no_repeats(conditions)
+
+  claim is_permutation(order, conditions)
+
+  prove every name in order { order.count_of(name) == 1 }
+  prove every name in conditions { conditions.count_of(name) == 1 }
+}

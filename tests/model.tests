@@ -131,7 +131,10 @@ test "a study agrees with a plain list of people" (
     }
 
     expect study.participants() == people
-    expect json.decode<Study>(json.encode(study)) == study
+
+    // `==` ignores the sequence of the participants, so that's compared too.
+    loaded = json.decode<Study>(json.encode(study))
+    expect loaded == study and loaded.participants() == people
   }
 
   check_report(study, people)

@@ -36,3 +36,19 @@ test "a saved study that breaks a rule is refused" {
 
   expect json.decode<Study>(saved.replace(good, bad)) fails json.Error { .. }
 }
+
+test "any ids and any accepted names survive saving" (names: List<Text>, ids: List<Text>) {
+  var study = Study(names) catch _ { Study(["\"A\"\n", "\\B\u{0}", "caf\u{e9} \u{1f600}"]) }
+  for id in Set.of(ids + ["", "\u{0}\"", "null"]) { _ = study.enroll(id, _ => 0) }
+  loaded = json.decode<Study>(json.encode(study))
+  expect loaded == study and loaded.participants() == study.participants()
+}
+
+test "a study loads with nobody in it, or with nobody but dropouts" {
+  var study = Study(["A", "B", "C"])
+  for number in 0..each(0, 1, 6, 7) { _ = study.enroll("{number}", _ => 0) }
+  for person in study.participants() { study.abandon(person.id) }
+  var loaded = json.decode<Study>(json.encode(study))
+  expect loaded.participants() == study.participants()
+  expect loaded.enroll("new", _ => 0) == study.enroll("new", _ => 0)
+}
