@@ -8,6 +8,8 @@
 
 pub module
 
+must only panic explicitly
+
 part saving, proofs/counterbalance
 
 import json { Json }
@@ -123,7 +125,7 @@ pub fn Study.enroll<E>(edit self, id: Str, random_below: fn(Int) -> Int fails E)
   if @roster.entries.has(id) { fail Problem.already_enrolled(id) }
   slot = @roster.next_slot
   proof next_slot_is_earliest_free(self)
-  if slot / @set_size() == @sets.size {
+  if @needs_a_set() {
     proof a_full_roster_has_replaced_every_dropout(self)
     @sets.push(order_set.draw(@conditions, random_below))
   }
@@ -254,6 +256,7 @@ pub fn Study.report(self) -> Report {
     balance.reordering_keeps_balance(seen + needed_orders, by_place + needed_orders, @conditions)
   }
 
+  prove finished.size <= @sets.size * @set_size() <= @roster.holders.size + @set_size()
   Report {
     conditions: @conditions,
     active: people.count(person => person.status == :active),
@@ -266,6 +269,9 @@ pub fn Study.report(self) -> Report {
     completions_to_finish: @sets.size * @set_size() - finished.size,
   }
 }
+
+// Whether the next slot is past the sets that have been opened.
+fn Study.needs_a_set(self) -> Bool { @roster.next_slot / @set_size() == @sets.size }
 
 fn Study.describe(self, id: Str, entry: Entry) -> Participant {
   require entry.slot < @roster.holders.size

@@ -44,6 +44,7 @@ fn draw_numbers<E>(size: Size, random_below: fn(Int) -> Int fails E) -> List<Int
 fn shuffle<T: Copy + Equal>(edit items: [T], numbers: [Int]) {
   proved require is_draw(numbers, items.size)
 
+  claim never panics
   claim is_permutation(items, old items)
   claim identical(items, shuffled(old items, numbers))
 
@@ -53,7 +54,9 @@ fn shuffle<T: Copy + Equal>(edit items: [T], numbers: [Int]) {
       shuffled(items[..items.size - done], numbers[done..]) + items[items.size - done..],
     )
 
-    items.swap(number, items.size - 1 - done)
+    last = items.size - 1 - done
+    if not 0 <= number <= last { panic("each number was checked as it was drawn") }
+    items.swap(number, last)
   }
 }
 

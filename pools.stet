@@ -19,6 +19,7 @@ pub fn orders_for_whole_sets(
   conditions: ProofOnly<List<Text>>,
 ) -> List<Order> {
   proved require conditions.size > 0 and sets.size > 0
+  proved require sets.size * sets[0].size <= roster.holders.size + sets[0].size
   proved require every orders in sets {
     orders.size == sets[0].size > 0 and is_whole(orders, conditions)
   }
@@ -72,7 +73,7 @@ pub fn orders_for_whole_sets(
 fn add_set(
   edit pools: Pools,
   orders: [Order],
-  first_slot: Int,
+  first_slot: Size,
   roster: Roster,
   conditions: ProofOnly<List<Text>>,
 ) {
@@ -121,8 +122,8 @@ fn sorted_places(orders: [Order]) -> List<Int> {
   sorted
 }
 
-fn add_finishers(edit counts: [Int], places: [Int], first_slot: Int, roster: Roster) {
-  proved require counts.size == places.size
+fn add_finishers(edit counts: [Int], places: [Int], first_slot: Size, roster: Roster) {
+  proved require counts.size == places.size, every place in places { 0 <= place < places.size }
 
   claim every rank, place in places {
     counts[rank] == (old counts)[rank] + Int(roster.is_finished(first_slot + place))

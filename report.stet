@@ -23,6 +23,8 @@ pub data Report {
   // Finishing them all restores balance too, in whatever sequence people finish.
   completions_to_finish: Size,
 }
+  // Printing looks up a row for each condition.
+  where position_counts.size == conditions.size and neighbor_counts.size == conditions.size
 
 // How many more completions would restore balance. It's 0 just when the study is balanced.
 pub fn Report.completions_to_balance(self) -> Size { @needed_orders.size }
@@ -40,6 +42,8 @@ pub Report is Shown {
 }
 
 fn count_table(title: Str, headings: [Text], conditions: [Text], counts: [List<Int>]) -> Text {
+  require counts.size == conditions.size
+
   var rows: List<List<Text>> = [[title]]
   rows[0].extend(headings)
   for number, name in conditions { rows.push([name] + counts[number].map(count => "{count}")) }
