@@ -122,13 +122,16 @@ pub fn Study.enroll<E>(edit self, id: Str, random_below: fn(Int) -> Int fails E)
   // A set is opened only once every dropout has been replaced.
   claim if @sets.size > old @sets.size { (old self).has_replaced_every_dropout() }
 
+  // An order that nobody has had waits for that too.
+  claim if succeeds {
+    (old self).has_handed_out(result.set, result.place) or (old self).has_replaced_every_dropout()
+  }
+
   if @roster.entries.has(id) { fail Problem.already_enrolled(id) }
   slot = @roster.next_slot
   proof next_slot_is_earliest_free(self)
-  if @needs_a_set() {
-    proof a_full_roster_has_replaced_every_dropout(self)
-    @sets.push(order_set.draw(@conditions, random_below))
-  }
+  proof dropouts_come_first(self)
+  if @needs_a_set() { @sets.push(order_set.draw(@conditions, random_below)) }
 
   @roster.enroll(id)
   proof newcomer_is_listed_last(old self, self, @describe(id, Entry { slot, status: :active }))
@@ -320,6 +323,13 @@ pub spec fn Study.is_held(self, set: Int, place: Int) -> Bool {
       and person.status != :abandoned
       and person.set == set
       and person.place == place
+  }
+}
+
+// Someone was given this order, whatever became of them.
+pub spec fn Study.has_handed_out(self, set: Int, place: Int) -> Bool {
+  any id: Text {
+    @participant(id) is some(person) and person.set == set and person.place == place
   }
 }
 

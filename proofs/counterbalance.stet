@@ -31,10 +31,24 @@ proof fn next_slot_is_earliest_free(study: Study) {
   }
 }
 
-proof fn a_full_roster_has_replaced_every_dropout(study: Study) {
-  require study.roster.next_slot / study.set_size() == study.sets.size
+// The next slot is one that was abandoned, unless there's none.
+proof fn dropouts_come_first(study: Study) {
+  slot = study.roster.next_slot
+  claim if slot < study.roster.holders.size {
+    study.has_handed_out(slot / study.set_size(), slot % study.set_size())
+  } else {
+    study.has_replaced_every_dropout()
+  }
 
-  claim study.has_replaced_every_dropout()
+  if slot < study.roster.holders.size {
+    prove every id, entry in study.roster.entries {
+      study.participant(id) is some(person)
+        and person.set == entry.slot / study.set_size()
+        and person.place == entry.slot % study.set_size()
+    }
+
+    return
+  }
 
   prove every id, entry in study.roster.entries {
     study.roster.holders[entry.slot] is some(other)
