@@ -1,4 +1,6 @@
 fn roster_of(ids: [Text]) -> Roster {
+  require Set.of(ids).size == ids.size
+
   var roster = Roster()
   for id in ids { roster.enroll(id) }
   roster

@@ -53,6 +53,19 @@ fn places_without(study: Study, people: [Participant], statuses: [Status]) -> Li
   found
 }
 
+// Brings each finished order of a square up to the one that was finished most often, in all of the
+// sets that have that square.
+fn missing_from_whole_sets(study: Study, seen: [Order]) -> List<Order> {
+  var missing = List<Order>()
+  for square in Set.of(study.sets.map(orders => orders.sorted())) {
+    counts = square.map(order => seen.count(other => other == order))
+    most = counts.max() else panic("a square has orders")
+    for rank, order in square { missing.grow_by(most - counts[rank], order) }
+  }
+
+  missing
+}
+
 fn check_report(study: Study, people: [Participant]) {
   report = study.report()
   seen = finished(people)
@@ -72,12 +85,16 @@ fn check_report(study: Study, people: [Participant]) {
   expect report.completions_to_finish == unfinished.size
   expect is_balanced(seen + unfinished, study.conditions)
   expect is_balanced(seen + report.needed_orders, study.conditions)
+  if not report.is_balanced {
+    expect report.needed_orders.sorted() == missing_from_whole_sets(study, seen).sorted()
+  }
+
   for order in report.needed_orders {
     _ = unfinished.remove(unfinished.find(order) else panic("nobody can finish {order}"))
   }
 }
 
-type ConditionCount = Int where 1 <= it <= 6
+type ConditionCount = Int where 1 <= it <= 9
 type Crowd = Int where 1 <= it <= 5
 
 // A number picks one of those who have enrolled, counting back from the latest.
@@ -145,6 +162,27 @@ test "a study agrees with a plain list of people" (
       expect is_balanced(finished(members), study.conditions)
     }
   }
+}
+
+test "a report pools the sets that have the same orders, however they were shuffled" {
+  count = each(2..=9)
+  var study = Study(names(count)), rng = random.new(each(1, 2, 3))
+  size = study.set_size()
+  for number in 0..6 * size {
+    // Chance seldom repeats a large square, so every other set has its conditions unshuffled.
+    var draws = 0
+    _ = study.enroll("p{number}", limit => {
+      draws += 1
+      is_fixed = number / size % 2 == 0 and draws < count
+      if is_fixed { limit - 1 } else { rng.below(limit) }
+    })
+  }
+
+  for person in study.participants() {
+    if rng.below(3) == 0 { study.abandon(person.id) } else { study.complete(person.id) }
+  }
+
+  check_report(study, study.participants())
 }
 
 test "a completed set is balanced, for each number of conditions up to 21" {
