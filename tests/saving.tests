@@ -37,6 +37,14 @@ test "a saved study that breaks a rule is refused" {
   expect json.decode<Study>(saved.replace(good, bad)) fails json.Error { .. }
 }
 
+test "a saved study in which someone skipped to a later set is refused" {
+  set = `[["A","B"],["B","A"]]`
+  text = `{"conditions":["A","B"],"sets":[`
+    + "{set},{set}"
+    + `],"participants":[{"id":"ann","status":"active","set":1,"place":0}]}`
+  expect json.decode<Study>(text) fails json.Error { .. }
+}
+
 test "any ids and any accepted names survive saving" (names: List<Text>, ids: List<Text>) {
   var study = Study(names) catch _ { Study(["\"A\"\n", "\\B\u{0}", "caf\u{e9} \u{1f600}"]) }
   for id in Set.of(ids + ["", "\u{0}\"", "null"]) { _ = study.enroll(id, _ => 0) }

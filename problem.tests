@@ -1,0 +1,12 @@
+fn message(problem: Problem) -> Text { "{problem}" }
+
+test message {
+  :no_conditions              => "a study needs at least one condition"
+  :blank_condition            => "a condition needs a name"
+  :repeated_condition("cola") => "condition cola is listed twice"
+  :bad_random_number(7, 4)    => "a random number had to be at least 0 and below 4, but was 7"
+  :already_enrolled("ann")    => "participant ann has enrolled before"
+  :not_enrolled("ann")        => "participant ann hasn't enrolled"
+  :already_completed("ann")   => "participant ann has already finished"
+  :already_abandoned("ann")   => "participant ann has already dropped out"
+}
