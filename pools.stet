@@ -35,7 +35,6 @@ pub fn orders_for_whole_sets(
 
   var pools = Pools()
   for set, orders in sets {
-    invariant are_sound(pools, conditions)
     invariant every order: Order {
       finished_copies(pools.entry_list(), order)
         == finished_in(sets[..set], size, roster).count_of(order)
@@ -50,6 +49,8 @@ pub fn orders_for_whole_sets(
   }
 
   needed = missing_orders(pools, conditions)
+
+  // What's finished and what's needed add up to some number of copies of each pool's set.
   prove every order in finished {
     any orders in sets { orders.has(order) }
   }
@@ -61,15 +62,11 @@ pub fn orders_for_whole_sets(
 
   spec whole = whole_sets(pools.entry_list())
   proof whole_sets_are_whole(pools.entry_list(), conditions)
-  prove every order: Order { (finished + needed).count_of(order) == whole.count_of(order) }
-  prove every order in finished { (finished + needed).count_of(order) == whole.count_of(order) }
-  prove every order in needed { (finished + needed).count_of(order) == whole.count_of(order) }
-  prove every order in whole { (finished + needed).count_of(order) == whole.count_of(order) }
   prove is_permutation(finished + needed, whole)
-  proof reordering_keeps_balance(finished + needed, whole, conditions)
   needed
 }
 
+// Counts a set's finished orders in its pool.
 fn add_set(
   edit pools: Pools,
   orders: [Order],
@@ -109,17 +106,15 @@ fn add_set(
   prove most(counts) <= most(before) + 1
 }
 
+// The places of a set, in the sequence that sorts their orders.
 fn sorted_places(orders: [Order]) -> List<Int> {
   claim is_permutation(result, range_list(0, orders.size))
   claim every place in result { 0 <= place < orders.size }
   claim is_permutation(result.map(place => orders[place]), orders)
 
   places = List.filled_by(orders.size, place => place)
-  prove places == range_list(0, orders.size)
   prove places.map(place => orders[place]) == orders
-  sorted = places.sorted_by(place => orders[place][..])
-  proof permutation_map(sorted, range_list(0, orders.size), place => orders[place])
-  sorted
+  places.sorted_by(place => orders[place][..])
 }
 
 fn add_finishers(edit counts: [Int], places: [Int], first_slot: Size, roster: Roster) {
@@ -130,11 +125,6 @@ fn add_finishers(edit counts: [Int], places: [Int], first_slot: Size, roster: Ro
   }
 
   for rank, place in places {
-    invariant every at in 0..places.size {
-      counts[at]
-        == (old counts)[at] + Int(at < rank and roster.is_finished(first_slot + places[at]))
-    }
-
     if roster.finisher(first_slot + place) is not none { counts[rank] += 1 }
   }
 }

@@ -53,7 +53,6 @@ pub fn Roster.restore(people: [(Text, Entry)]) -> Roster? {
   var entries = Map<Text, Entry>(), holders = List<Text?>()
   for done, (id, entry) in people {
     invariant lists(people[..done], entries)
-    invariant people[..done].all_distinct(person => person.0)
     invariant is_history(people[..done].map(person => person.1))
     invariant holders.size <= done
     invariant every slot in 0..holders.size {

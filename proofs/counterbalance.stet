@@ -9,9 +9,6 @@ proof fn slot_is_held(study: Study, set: Int, place: Int) {
     == (slot < study.roster.holders.size and study.roster.holders[slot] is not none)
 
   prove slot / study.set_size() == set and slot % study.set_size() == place
-  if slot < study.roster.holders.size and study.roster.holders[slot] is some(id) {
-    prove study.participant(id) is some(person) and person.set == set and person.place == place
-  }
 }
 
 proof fn next_slot_is_earliest_free(study: Study) {
@@ -20,15 +17,6 @@ proof fn next_slot_is_earliest_free(study: Study) {
   claim study.is_earliest_free(set, place)
 
   slot_is_held(study, set, place)
-  prove every earlier in 0..place { study.is_held(set, earlier) } by {
-    slot_is_held(study, set, earlier)
-  }
-
-  prove every earlier_set in 0..set {
-    every any_place in 0..size { study.is_held(earlier_set, any_place) }
-  } by {
-    slot_is_held(study, earlier_set, any_place)
-  }
 }
 
 // The next slot is one that was abandoned, unless there's none.
@@ -70,12 +58,6 @@ proof fn newcomer_is_listed_last(before: Study, after: Study, newcomer: Particip
   }
 
   claim after.participants() == before.participants() + [newcomer]
-
-  prove every at in 0..before.roster.entries.size {
-    after.participants()[at] == before.participants()[at]
-  } by {
-    prove after.participants()[at].id == before.participants()[at].id
-  }
 }
 
 spec fn finished_orders(people: [Participant]) -> [Order] {
@@ -163,21 +145,6 @@ proof fn roster_agrees_with_people(study: Study, people: [Participant]) {
   size = study.set_size()
   claim is_permutation(pools.finished_in(study.sets, size, study.roster), finished_orders(people))
 
-  prove every set in 0..study.sets.size {
-    every place in 0..size {
-      study.roster.is_finished(set * size + place) == has_finisher(people, set, place)
-    }
-  } by {
-    slot = set * size + place
-    prove slot / size == set and slot % size == place
-    if study.roster.is_finished(slot) and study.roster.holders[slot] is some(id) {
-      prove study.participant(id) is some(person)
-        and person.set == set
-        and person.place == place
-        and people.has(person)
-    }
-  }
-
   slots_agree_with_people(study.sets, size, study.roster, people)
 }
 
@@ -222,11 +189,6 @@ proof fn count_holders(study: Study, people: [Participant]) {
 
   is_full_if_no_slot_is_free(study)
   ids = people.filter(person => person.status != :abandoned).map(person => person.id)
-  prove ids.size == held
-  prove ids.all_distinct(id => id)
-  prove every id in ids {
-    study.roster.entries.get(id) is some(entry) and entry.status != :abandoned
-  }
 
   prove every id, entry in study.roster.entries { entry.status == :abandoned or ids.has(id) } by {
     prove study.participant(id) is some(person)
@@ -242,7 +204,4 @@ proof fn same_names_sort_alike(order: [Text], conditions: [Text]) {
   require has_each_once(order, conditions), has_no_repeats(conditions)
 
   claim is_permutation(order, conditions)
-
-  prove every name in order { order.count_of(name) == 1 }
-  prove every name in conditions { conditions.count_of(name) == 1 }
 }

@@ -82,7 +82,6 @@ proof fn finishers_add_copies(
   if places.size > 0 {
     earlier = places[..places.size - 1]
     finishers_add_copies(orders, earlier, before, after, first_slot, roster, order)
-    prove sorted[..places.size - 1] == earlier.map(place => orders[place])
   }
 }
 

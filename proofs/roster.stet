@@ -26,16 +26,5 @@ pub proof fn entries_decide(one: Roster, other: Roster) {
 
   claim one == other
 
-  prove one.entries == other.entries
-  prove one.holders.size == other.holders.size by {
-    if one.holders.size > 0 {
-      prove any _, entry in other.entries { entry.slot == one.holders.size - 1 }
-    }
-
-    if other.holders.size > 0 {
-      prove any _, entry in one.entries { entry.slot == other.holders.size - 1 }
-    }
-  }
-
   prove every slot in 0..one.holders.size { one.holders[slot] == other.holders[slot] }
 }
