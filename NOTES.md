@@ -13,9 +13,10 @@
 3. Nobody sees a condition twice: an order has each condition once, and nobody gets a second order.
 4. An abandoned order is reissued before a new set is opened.
 5. An order of a set has one holder at a time, and is taken away only from someone who dropped out.
-6. A report counts exactly the participants who finished, and the completions that it asks for do
-   restore balance.
+6. A report counts exactly the participants who finished. The completions that it asks for are of
+   orders that are still unfinished, and do restore balance.
 7. A call that is refused changes nothing.
+8. A study that was saved loads again, unchanged.
 
 ## Other rules
 - The earliest free order goes next: by set, then by place, whenever it was abandoned. So an

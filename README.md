@@ -88,29 +88,68 @@ numbered as you listed them. It says what's missing in two ways:
 
 ## What's proved
 
-For any number of conditions, any random numbers and any sequence of calls:
+For any number of conditions, any random numbers and any sequence of calls, as long as memory lasts:
+
+**Orders**
 
 - In every completed set, each condition fills each position equally often, and directly follows
   each other condition equally often. A set counts as completed just when each of its orders has
   been finished.
 - Nobody sees a condition twice: an order has each condition once, and an id can't enroll again.
   Any new id is accepted, if the random numbers are in range.
-- A new set is opened only when every dropout's order has been reissued.
+- A newcomer gets the earliest order that nobody holds, by set and then by place. No set is opened,
+  and no order goes out for the first time, until every dropout's order has been reissued.
 - Apart from dropouts, no two participants have the same place in a set. Enrolling, finishing or
   dropping out changes nobody else's order or status, and a refused call changes nothing.
-- A report's `position_counts`, `neighbor_counts`, `completed` and `is_balanced` are exact.
+  `participants()` lists everyone once, in the order that they enrolled.
+- The shuffle is fair: each arrangement comes from exactly one sequence of numbers. That a new set
+  shuffles both its conditions and its orders, with your numbers, is only tested.
 
-**Checked at run time:** each random number's range, and a saved study as it's loaded, which is
-refused if a set is unbalanced or two people hold one place. Indexes and arithmetic that aren't
-proved safe are checked too.
+**Reports**
+
+- `position_counts`, `neighbor_counts`, `is_balanced`, `active`, `completed` and `abandoned` are
+  exact.
+- `completions_to_finish` is the number of unfinished orders in the opened sets, and finishing them
+  restores balance. While it's above `active`, each newcomer closes that gap by one without raising
+  it. Each completion takes one off both, and at 0 the study is balanced.
+- Finishing just the `needed_orders` restores balance. No order is listed more often than it's
+  unfinished, and the list is empty just when the study is balanced. That it's the shortest such
+  list is only tested.
+
+**Saving**
+
+- Every study that `json.encode` saves is read back unchanged by `json.try_decode`, with its
+  participants in the same sequence. `json.decode` is only tested.
+- A study that loads has the sets and the participants that were read, and keeps the rules above.
+
+**Conditions**
+
+- A list is accepted just when it isn't empty, and no name is blank or repeated. Which names count
+  as blank or as repeats is left to `unicode.name_key`, and only tested.
+
+**Panics**
+
+- In the package's own code, no index is out of range, nothing is divided by zero, and no arithmetic
+  overflows, apart from three counters that go up by one and would have to reach 2^63.
+
+The proofs take the claims of Stet's own libraries as given.
+
+**Checked at run time:**
+
+- Each random number's range.
+- A saved study as it's loaded, which is refused if a set is unbalanced or two people hold one place.
+- A `Report` that you build or edit yourself. Each table has to have a row for each condition, and
+  the line that breaks that panics. Nothing else about such a report is checked.
+- Those three counters, and two calls of `panic` that only a bug could reach.
 
 **Only tested:**
 
-- That `needed_orders` and `completions_to_finish` restore balance, and the report's other numbers,
-  against a plain model. That no fewer completions would do is tested by a full search of small
-  studies with 2, 3 and 4 conditions. With more, pieces of different sets can balance each other by
-  luck, which a report notices once it has happened but doesn't foresee.
-- That the shuffle is fair (over every draw for four conditions), and which free order goes next.
-- Which lists of conditions are accepted, the printed report, and that a saved study loads unchanged.
+- That `needed_orders` is the fewest that make whole sets, against a plain model with up to nine
+  conditions. That no fewer completions would do at all is tested by a full search of small studies
+  with 2, 3 and 4 conditions. With more, pieces of different sets can balance each other by luck,
+  which a report notices once it has happened but doesn't foresee.
+- That each place in a set gets every order equally often: over every draw for 1 to 4 conditions,
+  and over every shuffle of the conditions for 5 to 7.
+- The printed report, `completions_to_balance()`, and which `Problem` a refused call gives.
 - Size: test/large.stet enrolls 100,000 people with 12 conditions, and reports, saves and loads, in
   about a second.
