@@ -10,3 +10,16 @@ test "a report whose rows are too short still prints" {
   report = Report { ..Study(["A", "B"]).report(), position_counts: [[], [7]] }
   expect "{report}".contains("Position  1  2\nA\nB         7\n")
 }
+
+// The report of a study in which only the first participant has finished.
+fn first_report(conditions: [Text]) -> Report {
+  var study = Study(conditions)
+  study.complete(study.enroll("ann", limit => limit - 1).id)
+  study.report()
+}
+
+test "a line ending in a name doesn't break the line of a needed order" {
+  // Names are like this when a file from Windows is split at each line feed.
+  expect "{first_report(["cola\r", "tonic\r"])}".contains("\n  tonic\u{fffd}, cola\u{fffd}\n")
+  expect not "{first_report(["cola", "x\nBalanced.\n"])}".lines().has("Balanced.")
+}
