@@ -23,3 +23,15 @@ test "a line ending in a name doesn't break the line of a needed order" {
   expect "{first_report(["cola\r", "tonic\r"])}".contains("\n  tonic\u{fffd}, cola\u{fffd}\n")
   expect not "{first_report(["cola", "x\nBalanced.\n"])}".lines().has("Balanced.")
 }
+
+test "whatever a name holds, a report keeps its lines and spells that name one way throughout" {
+  // These are the control characters, the separators and the direction marks, and some plain ones.
+  code = each(each(0..0xb0), 0x61c, each(0x2000..0x2070))
+  name = "<{Char.of(u32(code)) else panic("none is a surrogate")}>"
+  lines = "{first_report(["cola", name])}".split('\n').list()
+  expect lines.size == "{first_report(["cola", "tonic"])}".split('\n').count()
+  expect lines.all(line => not line.chars.any(char => char.is_unsafe_to_print()))
+
+  spellings = lines.filter_map(line => (try line.cut('<').1).cut_last('>').0)
+  expect spellings.size == 4 and Set.of(spellings).size == 1
+}
