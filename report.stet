@@ -61,10 +61,15 @@ fn verdict(report: Report) -> Text {
   var lines: List<Text> = [
     if report.is_balanced { "Balanced." } else { "Not balanced. {needed} would restore balance:" },
   ]
-  lines.append(report.needed_orders.map(order => "  {order.join(", ")}"))
+  lines.append(report.needed_orders.map(order_line))
   if report.completions_to_finish > 0 {
     lines.push("Finishing every opened set takes {report.completions_to_finish} more.")
   }
 
   lines.join("\n")
+}
+
+// As a table's cell, it has the same characters replaced as the tables do, such as line endings.
+fn order_line(order: Order) -> Text {
+  unicode.format_table([["  {order.join(", ")}"]], []).trim_suffix("\n")
 }
