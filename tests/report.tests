@@ -35,3 +35,8 @@ test "whatever a name holds, a report keeps its lines and spells that name one w
   spellings = lines.filter_map(line => (try line.cut('<').1).cut_last('>').0)
   expect spellings.size == 4 and Set.of(spellings).size == 1
 }
+
+test "a name with a comma is told apart from two names" {
+  lines = "{first_report(["salt", "salt, sugar", "sugar"])}".lines().map(line => "{line}")
+  expect lines.has(`  salt, sugar, "salt, sugar"`) and lines.has(`  "salt, sugar", salt, sugar`)
+}
