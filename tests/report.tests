@@ -1,6 +1,6 @@
 // A caller can build or edit a Report, so printing mustn't rely on where it came from.
 
-import counterbalance { Report, Study }
+import counterbalance { Order, Report, Study }
 
 test "any report can be printed" (report: Report) {
   expect "{report}".starts_with("{report.completed} completed")
@@ -39,4 +39,15 @@ test "whatever a name holds, a report keeps its lines and spells that name one w
 test "a name with a comma is told apart from two names" {
   lines = "{first_report(["salt", "salt, sugar", "sugar"])}".lines().map(line => "{line}")
   expect lines.has(`  salt, sugar, "salt, sugar"`) and lines.has(`  "salt, sugar", salt, sugar`)
+}
+
+test "each needed order has a line, and no two different orders print alike" {
+  pieces: List<Text> = ["", "a", ", ", "\"", "\\"]
+  names = Set.of(pieces.flat_map(a => pieces.flat_map(b => pieces.map(c => a + b + c)))).keys()
+  needed_orders: List<Order> = names.flat_map(first => [[first]] + names.map(next => [first, next]))
+  printed = "{Report { ..first_report(["A", "B"]), needed_orders }}"
+  list = printed.cut_text("would restore balance:\n").1 else panic("it isn't balanced")
+  lines = list.lines().filter(line => line.starts_with("  "))
+  expect lines.size == needed_orders.size
+  expect Set.of(lines).size == lines.size
 }
