@@ -30,6 +30,7 @@
 - For `needed_orders`, sets that have the same orders are pooled, so AB from one set and BA from the
   next balance each other. A set of which nothing is finished needs nothing.
 - A printed report shows a control character in a name, such as a line ending, as U+FFFD.
+- In a printed order, a name that has a comma or begins with `"` is quoted, as a JSON string.
 - Opening a set draws n - 1 numbers to shuffle the n conditions, and then one fewer than the set's
   size to shuffle its orders. The same numbers always give the same orders.
 - `participants()` and a saved study list people in the order that they enrolled. Loading depends on

@@ -1,5 +1,6 @@
 // How far a study is from balance.
 
+import json
 import unicode
 import ./balance { Order }
 
@@ -71,5 +72,10 @@ fn verdict(report: Report) -> Text {
 
 // As a table's cell, it has the same characters replaced as the tables do, such as line endings.
 fn order_line(order: Order) -> Text {
-  unicode.format_table([["  {order.join(", ")}"]], []).trim_suffix("\n")
+  unicode.format_table([["  {order.map(as_list_item).join(", ")}"]], []).trim_suffix("\n")
+}
+
+// Quotes a name that could be taken for several, or for the start of a quoted one.
+fn as_list_item(name: Text) -> Text {
+  if name.contains(",") or name.starts_with("\"") { json.quote(name) } else { name }
 }
