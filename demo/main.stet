@@ -9,6 +9,8 @@ fn welcome(edit study: Study, name: Str, edit rng: random.Rng) {
   Console.print("{name} tastes {taster.order.join(", ")}")
 }
 
+fn load(saved: Str) -> Study { json.decode<Study>(saved) }
+
 fn main() {
   // The seed makes every run the same. A real study can pass `limit => Random.below(limit)`.
   var rng = random.new(2027)
@@ -21,7 +23,7 @@ fn main() {
   // Overnight, this text could be kept in a file or a database.
   saved = json.encode(study)
 
-  var resumed = json.decode<Study>(saved)
+  var resumed = load(saved)
   welcome(edit resumed, "Ed", edit rng)
   resumed.complete("Ed")
   Console.print("\n{resumed.report()}")

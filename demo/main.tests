@@ -10,3 +10,13 @@ test "Ed gets the order that Bo left, and restores balance" {
   expect printed.contains("Ed tastes water, juice, cola, tonic\n")
   expect printed.ends_with("\n\nBalanced.\n")
 }
+
+test "a saved study is refused if it has a field that the next save would erase" {
+  var study = Study(["cola", "tonic"])
+  _ = study.enroll("Ann", _ => 0)
+  saved = json.encode(study)
+  expect load(saved) == study
+
+  field = each(`"sets"`, `"status"`)
+  expect load(saved.replace(field, `"note":"allergic",` + field)) fails json.Error { .. }
+}
