@@ -65,7 +65,7 @@ Finishing every opened set takes 1 more.
 | `conditions`, `sets` | The names, and the orders of each set that has been opened. |
 | `completed_set(set)` | Returns those who finished a set, or none while one of its orders is unfinished. |
 | `report()` | Returns a `Report`, which prints as above. |
-| `json.encode(study)`, `json.decode<Study>(text)` | Save a study and load it. |
+| `json.encode(study)`, `json.decode_saved<Study>(text)` | Save a study and load it. A field that this version doesn't know is refused, where `json.decode` would drop it. |
 
 Sets, places and positions count from 0, except in the printed report. A refused call fails with a
 `Problem`.
@@ -119,7 +119,7 @@ For any number of conditions, any random numbers and any sequence of calls, as l
 **Saving**
 
 - Every study that `json.encode` saves is read back unchanged by `json.try_decode`, with its
-  participants in the same sequence. `json.decode` is only tested.
+  participants in the same sequence. `json.decode_saved` is only tested.
 - A study that loads has the sets and the participants that were read, and keeps the rules above.
 
 **Conditions**

@@ -9,7 +9,8 @@ fn welcome(edit study: Study, name: Str, edit rng: random.Rng) {
   Console.print("{name} tastes {taster.order.join(", ")}")
 }
 
-fn load(saved: Str) -> Study { json.decode<Study>(saved) }
+// `json.decode` would skip a field that it doesn't know, and the next save would erase it.
+fn load(saved: Str) -> Study { json.decode_saved<Study>(saved) }
 
 fn main() {
   // The seed makes every run the same. A real study can pass `limit => Random.below(limit)`.

@@ -31,7 +31,10 @@ fn run(condition_count: Int, enrollments: Int) {
     if study.completed_set(set) is none { fail Wrong { what: "set {set} isn't completed" } }
   }
 
-  if json.decode<Study>(json.encode(study)) != study { fail Wrong { what: "it doesn't read back" } }
+  if json.decode_saved<Study>(json.encode(study)) != study {
+    fail Wrong { what: "it doesn't read back" }
+  }
+
   Console.print(
     "{condition_count} conditions, {enrollments} enrollments: {Clock.monotonic() - start}"
   )

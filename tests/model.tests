@@ -150,7 +150,7 @@ test "a study agrees with a plain list of people" (
     expect study.participants() == people
 
     // `==` ignores the sequence of the participants, so that's compared too.
-    loaded = json.decode<Study>(json.encode(study))
+    loaded = json.decode_saved<Study>(json.encode(study))
     expect loaded == study and loaded.participants() == people
   }
 

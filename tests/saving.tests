@@ -13,7 +13,7 @@ test "a study is saved as its conditions, its sets and its participants" {
   study.complete("bo")
   _ = study.enroll("cy", limit => limit - 1)
   expect json.encode(study) == saved
-  expect json.decode<Study>(saved) == study
+  expect json.decode_saved<Study>(saved) == study
 }
 
 test "a saved study that breaks a rule is refused" {
@@ -34,7 +34,7 @@ test "a saved study that breaks a rule is refused" {
     (`"active","set":0`, `"active","set":-1`),
   )
 
-  expect json.decode<Study>(saved.replace(good, bad)) fails json.Error { .. }
+  expect json.decode_saved<Study>(saved.replace(good, bad)) fails json.Error { .. }
 }
 
 test "a saved study in which someone skipped to a later set is refused" {
@@ -42,13 +42,13 @@ test "a saved study in which someone skipped to a later set is refused" {
   text = `{"conditions":["A","B"],"sets":[`
     + "{set},{set}"
     + `],"participants":[{"id":"ann","status":"active","set":1,"place":0}]}`
-  expect json.decode<Study>(text) fails json.Error { .. }
+  expect json.decode_saved<Study>(text) fails json.Error { .. }
 }
 
 test "any ids and any accepted names survive saving" (names: List<Text>, ids: List<Text>) {
   var study = Study(names) catch _ { Study(["\"A\"\n", "\\B\u{0}", "caf\u{e9} \u{1f600}"]) }
   for id in Set.of(ids + ["", "\u{0}\"", "null"]) { _ = study.enroll(id, _ => 0) }
-  loaded = json.decode<Study>(json.encode(study))
+  loaded = json.decode_saved<Study>(json.encode(study))
   expect loaded == study and loaded.participants() == study.participants()
 }
 
@@ -56,7 +56,7 @@ test "a study loads with nobody in it, or with nobody but dropouts" {
   var study = Study(["A", "B", "C"])
   for number in 0..each(0, 1, 6, 7) { _ = study.enroll("{number}", _ => 0) }
   for person in study.participants() { study.abandon(person.id) }
-  var loaded = json.decode<Study>(json.encode(study))
+  var loaded = json.decode_saved<Study>(json.encode(study))
   expect loaded.participants() == study.participants()
   expect loaded.enroll("new", _ => 0) == study.enroll("new", _ => 0)
 }
