@@ -118,8 +118,8 @@ For any number of conditions, any random numbers and any sequence of calls, as l
 
 **Saving**
 
-- Every study that `json.encode` saves is read back unchanged by `json.try_decode`, with its
-  participants in the same sequence. `json.decode_saved` is only tested.
+- Every study that `json.encode` saves is read back unchanged, with its participants in the same
+  sequence, by `json.decode_saved`, `json.decode` and `json.try_decode`.
 - A study that loads has the sets and the participants that were read, and keeps the rules above.
 
 **Conditions**

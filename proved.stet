@@ -29,6 +29,19 @@ pub proof fn a_saved_study_loads_unchanged(study: Study) {
   }
 }
 
+// The readers that say why they refuse a file never refuse one that was saved.
+pub fn decode_saved_reads_it_back(study: Study) -> Study {
+  claim succeeds and json.is_copy(result, study)
+
+  json.decode_saved<Study>(json.encode(study))
+}
+
+pub fn decode_reads_it_back(study: Study) -> Study {
+  claim succeeds and json.is_copy(result, study)
+
+  json.decode<Study>(json.encode(study))
+}
+
 // Recruiting by a report works. While `completions_to_finish` is above `active`, a newcomer closes
 // that gap by one, and adds nothing to what has to be finished.
 pub fn a_recruit_closes_the_gap(edit study: Study, id: Str) -> Bool {
