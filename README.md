@@ -102,6 +102,7 @@ For any number of conditions, any random numbers and any sequence of calls, as l
 - Apart from dropouts, no two participants have the same place in a set. Enrolling, finishing or
   dropping out changes nobody else's order or status, and a refused call changes nothing.
   `participants()` lists everyone once, in the order that they enrolled.
+- No random number is asked for while an opened set has a free order, or for an id that's refused.
 - The shuffle is fair: each arrangement comes from exactly one sequence of numbers. That a new set
   shuffles both its conditions and its orders, with your numbers, is only tested.
 
@@ -114,7 +115,7 @@ For any number of conditions, any random numbers and any sequence of calls, as l
   it. Each completion takes one off both, and at 0 the study is balanced.
 - Finishing just the `needed_orders` restores balance. No order is listed more often than it's
   unfinished, and the list is empty just when the study is balanced. That it's the shortest such
-  list is only tested.
+  list is only tested. `completions_to_balance()` is its length.
 
 **Saving**
 
@@ -150,6 +151,6 @@ The proofs take the claims of Stet's own libraries as given.
   which a report notices once it has happened but doesn't foresee.
 - That each place in a set gets every order equally often: over every draw for 1 to 4 conditions,
   and over every shuffle of the conditions for 5 to 7.
-- The printed report, `completions_to_balance()`, and which `Problem` a refused call gives.
+- The printed report, and which `Problem` a refused call gives.
 - Size: test/large.stet enrolls 100,000 people with 12 conditions, and reports, saves and loads, in
   about a second.

@@ -87,6 +87,14 @@ pub proof fn a_finished_study_is_balanced(study: Study) {
   claim if study.report() returns report { report.completions_to_finish > 0 or report.is_balanced }
 }
 
+// A report's number is that of the orders that it lists, and is 0 just when there's balance.
+pub proof fn the_number_to_balance_counts_the_needed_orders(study: Study) {
+  claim if study.report() returns report {
+    report.completions_to_balance() == report.needed_orders.size
+      and (report.completions_to_balance() == 0) == report.is_balanced
+  }
+}
+
 // A function that takes a closure is proved only for the closures that the package gives it. This
 // one stands for any source of numbers: it may return any Int at all, or fail.
 pub port Numbers {
@@ -96,6 +104,11 @@ pub port Numbers {
 pub data OutOfNumbers {}
 
 pub fn enroll_with_any_numbers(edit study: Study, id: Str) {
+  // No number is used up while an opened set has a free order, or for an id that's refused.
+  claim if not (old study).is_full() or (old study).participant(id) is not none {
+    Numbers.next never called
+  }
+
   _ = study.enroll(id, limit => Numbers.next(limit) else fail OutOfNumbers {})
 }
 
