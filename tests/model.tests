@@ -218,3 +218,19 @@ test "no fewer completions would restore balance, whoever has finished" {
     expect study.report().completions_to_balance() == fewest
   }
 }
+
+test "every set is drawn afresh, just as a new study's first would be" (
+  count: ConditionCount,
+  seed: u8,
+) {
+  var study = Study(names(count)), rng = random.new(seed)
+  for set in 0..30 {
+    var fresh = Study(names(count)), same_rng = copy rng
+    _ = fresh.enroll("first", limit => same_rng.below(limit))
+    for place in 0..study.set_size() {
+      _ = study.enroll("{set}.{place}", limit => rng.below(limit))
+    }
+
+    expect study.sets[set] == fresh.sets[0]
+  }
+}
