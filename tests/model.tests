@@ -1,6 +1,6 @@
 // Checks the package from outside, against the spec's words. Nothing here shares code with it.
 
-import counterbalance { Order, Participant, Status, Study }
+import counterbalance { Order, Participant, Report, Status, Study }
 import json
 import random
 
@@ -66,8 +66,24 @@ fn missing_from_whole_sets(study: Study, seen: [Order]) -> List<Order> {
   missing
 }
 
+// The printed report ends with a verdict, a line for each needed order, and what's left to finish.
+fn check_verdict(report: Report) {
+  printed = "{report}"
+  verdict = printed.split_text("\n\n").last() else panic("there's always one part")
+  var lines = verdict.lines()
+  if report.completions_to_finish > 0 {
+    expect lines.pop() == "Finishing every opened set takes {report.completions_to_finish} more."
+  }
+
+  opening = if report.is_balanced { "Balanced." } else { "Not balanced. {lines.size - 1} more " }
+  expect lines[0].starts_with(opening)
+  expect lines[1..].map(line => line.trim().split_text(", ").map(name => "{name}"))
+    == report.needed_orders
+}
+
 fn check_report(study: Study, people: [Participant]) {
   report = study.report()
+  check_verdict(report)
   seen = finished(people)
   expect [report.active, report.completed, report.abandoned]
     == [Status.active, Status.completed, Status.abandoned].map(
