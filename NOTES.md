@@ -3,7 +3,15 @@
 ## Open questions
 - **Which completions "would restore balance"?** The spec doesn't say whether that means the
   fewest that would do, or all that the opened sets still lack. A report gives both numbers, and
-  takes the first to mean the fewest that make whole sets.
+  takes the first to mean the fewest that make whole sets. From four conditions up, fewer can do: one
+  tested study is told 13 where 1 would balance it. The true fewest would take an integer program.
+- **Should a newcomer get an order that the report needs?** They get the earliest free one. If all
+  of an earlier set dropped out, a study that's one completion from balance can move away from it
+  until that set is refilled. Handing out needed orders first would avoid that.
+- **Which names are the same condition?** Case is ignored, so "AA", "Aa" and "aa" can't be three
+  conditions. Invisible characters count, so "cola" with a byte-order mark or a zero-width space is
+  a second condition beside "cola", and a zero-width space alone isn't blank. A stricter rule would
+  refuse saved studies that load today.
 - **May a finished participant be excluded later,** say for failing an attention check? The spec
   speaks only of dropouts, so a completion is final.
 

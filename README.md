@@ -74,7 +74,8 @@ Sets, places and positions count from 0, except in the printed report. A refused
 below `limit`, and it's called only when a set is opened. Pass `limit => Random.below(limit)` for
 orders that nobody can predict, or `limit => rng.below(limit)`, with `var rng = random.new(seed)`,
 for ones that you can reproduce. If your closure fails, so does `enroll`. A saved study doesn't
-include your generator.
+include your generator, so save `rng` with it, which `json.encode` can do. Starting from the same
+seed in each run would repeat the same sets.
 
 **A report** counts only those who finished. Its `position_counts[c][p]` is how many had condition c
 in position p, and `neighbor_counts[a][b]` is how many had b directly after a, where conditions are
@@ -82,7 +83,9 @@ numbered as you listed them. It says what's missing in two ways:
 
 - `completions_to_balance()` is 0 if the counts are balanced. Otherwise it's the fewest completions
   that would make whole sets of the finished orders, and `needed_orders` lists them. It takes just
-  those, since finishing some other order tips the counts again.
+  those, since finishing some other order tips the counts again, and `enroll` may hand out another
+  first. With four conditions or more, parts of different sets can balance each other sooner. A
+  report notices that once it has happened, but doesn't foresee it.
 - `completions_to_finish` is how many orders of the opened sets are unfinished. That's the number to
   recruit by: subtract `active`, enroll that many, and the study is balanced once everyone finishes.
 
@@ -146,9 +149,8 @@ The proofs take the claims of Stet's own libraries as given.
 **Only tested:**
 
 - That `needed_orders` is the fewest that make whole sets, against a plain model with up to nine
-  conditions. That no fewer completions would do at all is tested by a full search of small studies
-  with 2, 3 and 4 conditions. With more, pieces of different sets can balance each other by luck,
-  which a report notices once it has happened but doesn't foresee.
+  conditions. That no fewer completions would do at all is tested by a full search of a few sets
+  of 2 and 3 conditions, and of two sets of 4. It can be false for more sets of 4.
 - That each place in a set gets every order equally often: over every draw for 1 to 4 conditions,
   and over every shuffle of the conditions for 5 to 7.
 - The printed report, and which `Problem` a refused call gives.

@@ -150,3 +150,29 @@ test "a report prints as two tables and a verdict" {
 
   expect "{study_with(drinks, "cccc").report()}".ends_with("\n\nBalanced.")
 }
+
+// NOTES.md asks the owner about the next two.
+test "a report asks for whole sets, even where parts of six sets are one order from balance" {
+  var study = Study(["A", "B", "C", "D"]), rng = random.new(1)
+  while Set.of(study.sets.map(orders => orders.sorted())).size < 6 or not study.needs_a_set() {
+    _ = study.enroll("{study.participants().size}", limit => rng.below(limit))
+  }
+
+  // These are balanced, and are two orders of each of the six squares.
+  even = "ABCD ACDB ADBC BADC BCAD BDCA CABD CBDA CDAB DACB DBAC DCBA".words().list()
+  for done, spelled in even {
+    if done == 11 { expect study.report().completions_to_balance() == 13 }
+    people = study.participants()
+    person = people.first_where(it => it.order.join("") == spelled) else panic("all 24 are out")
+    study.complete(person.id)
+  }
+
+  expect study.report().is_balanced
+}
+
+test "a newcomer gets the earliest free order, even if the report needs another" {
+  var study = study_with(drinks[..2], "xxcx")
+  expect study.report().needed_orders == [["tonic", "cola"]]
+  study.complete(study.enroll("ed", no_numbers).id)
+  expect study.report().needed_orders == [["tonic", "cola"], ["tonic", "cola"]]
+}
