@@ -3,8 +3,8 @@
 ## Open questions
 - **Which completions "would restore balance"?** The spec doesn't say whether that means the
   fewest that would do, or all that the opened sets still lack. A report gives both numbers, and
-  takes the first to mean the fewest that make whole sets. From four conditions up, fewer can do: one
-  tested study is told 13 where 1 would balance it. The true fewest would take an integer program.
+  takes the first to mean the fewest that make whole sets. From four conditions up, fewer can do:
+  a report may ask for 13 where 1 would be enough. The true fewest would take an integer program.
 - **Should a newcomer get an order that the report needs?** They get the earliest free one. If all
   of an earlier set dropped out, a study that's one completion from balance can move away from it
   until that set is refilled. Handing out needed orders first would avoid that.

@@ -149,8 +149,8 @@ The proofs take the claims of Stet's own libraries as given.
 **Only tested:**
 
 - That `needed_orders` is the fewest that make whole sets, against a plain model with up to nine
-  conditions. That no fewer completions would do at all is tested by a full search of a few sets
-  of 2 and 3 conditions, and of two sets of 4. It can be false for more sets of 4.
+  conditions. That no fewer completions would do at all is tested by a full search of four sets
+  of 2 conditions, two of 3 and two of 4. It can be false in a larger study of 4 or more.
 - That each place in a set gets every order equally often: over every draw for 1 to 4 conditions,
   and over every shuffle of the conditions for 5 to 7.
 - The printed report, and which `Problem` a refused call gives.
