@@ -117,8 +117,8 @@ For any number of conditions, any random numbers and any sequence of calls, as l
   restores balance. While it's above `active`, each newcomer closes that gap by one without raising
   it. Each completion takes one off both, and at 0 the study is balanced.
 - Finishing just the `needed_orders` restores balance. No order is listed more often than it's
-  unfinished, and the list is empty just when the study is balanced. That it's the shortest such
-  list is only tested. `completions_to_balance()` is its length.
+  unfinished, and the list is empty just when the study is balanced. `completions_to_balance()` is
+  its length. It isn't always the shortest such list (see "Only tested").
 
 **Saving**
 
