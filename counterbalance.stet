@@ -22,6 +22,7 @@ import ./report
 import ./roster { Entry, Roster }
 import ./selection { all_orders, orders_where }
 import ./tally { Tally, is_tally_of }
+import ./vacancies { Vacancies }
 import ./williams
 
 pub type Order = balance.Order
@@ -37,6 +38,7 @@ pub type Study {
   // The sets that have been opened, oldest first. Each has its orders as they're handed out.
   pub readonly sets: List<List<Order>>,
   roster: Roster,
+  vacancies: Vacancies,
 }
   claim @conditions.size > 0 and has_no_repeats(@conditions)
   claim are_good_names(@conditions)
@@ -59,7 +61,7 @@ pub fn Study.new(conditions: [Text]) -> Study fails Problem {
   }
 
   check_conditions(conditions)
-  Study { conditions, sets: [], roster: Roster() }
+  Study { conditions, sets: [], roster: Roster(), vacancies: Vacancies() }
 }
 
 fn check_conditions(conditions: [Text]) fails Problem {
@@ -92,7 +94,10 @@ pub fn Study.set_size(self) -> Int {
   williams.set_size(@conditions.size)
 }
 
-// Gives a newcomer the earliest order that nobody holds, and opens a set if there's no such order.
+// Gives a newcomer the earliest free place whose order is short, which means that fewer people hold
+// it than hold some other, in the sets that have the same orders. If no order is short, they get
+// the earliest free place, and if none is free, a set is opened.
+//
 // `random_below(limit)` has to return a random number that's at least 0 and below `limit`. It's
 // only called to open a set.
 pub fn Study.enroll<E>(edit self, id: Str, random_below: fn(Int) -> Int fails E) -> Participant
@@ -115,25 +120,31 @@ pub fn Study.enroll<E>(edit self, id: Str, random_below: fn(Int) -> Int fails E)
 
   claim if succeeds { @participants() == old @participants() + [result] }
 
-  // The newcomer gets the earliest free order, and a set is opened only to hand out its first one.
-  claim if succeeds { (old self).is_earliest_free(result.set, result.place) }
+  // A short order goes first, and a set is opened only to hand out its first place.
+  claim if succeeds { (old self).goes_next(result.set, result.place) }
   claim if succeeds { @sets.size == max(old @sets.size, result.set + 1) }
 
   // A set is opened only once every dropout has been replaced.
   claim if @sets.size > old @sets.size { (old self).has_replaced_every_dropout() }
 
-  // An order that nobody has had waits for that too.
+  // A place that nobody has had waits for that too, unless its order is short.
   claim if succeeds {
-    (old self).has_handed_out(result.set, result.place) or (old self).has_replaced_every_dropout()
+    (old self).has_handed_out(result.set, result.place)
+      or (old self).has_replaced_every_dropout()
+      or (old self).is_short(result.set, result.place)
   }
 
   if @roster.entries.has(id) { fail Problem.already_enrolled(id) }
-  slot = @roster.next_slot
+  slot = @vacancies.earliest_short() else @roster.first_free
   proof next_slot_is_earliest_free(self)
   proof dropouts_come_first(self)
-  if @needs_a_set() { @sets.push(order_set.draw(@conditions, random_below)) }
+  if @needs_a_set() {
+    @sets.push(order_set.draw(@conditions, random_below))
+    @vacancies.add_last_set(@sets)
+  }
 
-  @roster.enroll(id)
+  @roster.enroll(id, slot)
+  @vacancies.set_held(slot, true)
   proof newcomer_is_listed_last(old self, self, @describe(id, Entry { slot, status: :active }))
   @describe(id, Entry { slot, status: :active })
 }
@@ -156,6 +167,7 @@ pub fn Study.abandon(edit self, id: Str) fails Problem {
   }
 
   @roster.abandon(id)
+  @vacancies.set_held(@roster.entries[id].slot, false)
 }
 
 pub fn Study.participant(self, id: Str) -> Participant? {
@@ -273,8 +285,8 @@ pub fn Study.report(self) -> Report {
   }
 }
 
-// Whether the next slot is past the sets that have been opened.
-fn Study.needs_a_set(self) -> Bool { @roster.next_slot / @set_size() == @sets.size }
+// Whether the first free slot is past the sets that have been opened.
+fn Study.needs_a_set(self) -> Bool { @roster.first_free / @set_size() == @sets.size }
 
 fn Study.describe(self, id: Str, entry: Entry) -> Participant {
   require entry.slot < @roster.holders.size
@@ -338,6 +350,59 @@ pub spec fn Study.is_full(self) -> Bool {
   every set in 0..@sets.size {
     every place in 0..@set_size() { @is_held(set, place) }
   }
+}
+
+// The earliest free place whose order is short, or if no order is short, the earliest free place.
+pub spec fn Study.goes_next(self, set: Int, place: Int) -> Bool {
+  if @has_a_short_order() { @is_earliest_short(set, place) } else { @is_earliest_free(set, place) }
+}
+
+pub spec fn Study.has_a_short_order(self) -> Bool {
+  any set in 0..@sets.size {
+    any place in 0..@set_size() { @is_short(set, place) }
+  }
+}
+
+// This place is free and its order is short, which isn't so of any place before it.
+pub spec fn Study.is_earliest_short(self, set: Int, place: Int) -> Bool {
+  not @is_held(set, place) and @is_short(set, place) and every other_set in 0..=set {
+    every other_place in 0..if other_set == set { place } else { @set_size() } {
+      @is_held(other_set, other_place) or not @is_short(other_set, other_place)
+    }
+  }
+}
+
+// In its pool, fewer people hold this order than hold some other.
+pub spec fn Study.is_short(self, set: Int, place: Int) -> Bool {
+  0 <= set < @sets.size
+    and 0 <= place < @set_size()
+    and any other in 0..@set_size() { @holders_in_pool(set, place) < @holders_in_pool(set, other) }
+}
+
+// How many people hold this order, in all of the sets that have the same orders as this one.
+pub spec fn Study.holders_in_pool(self, set: Int, place: Int) -> Int {
+  size = @set_size()
+  range_list(0, @sets.size * size).count(
+    slot => @is_held(slot / size, slot % size)
+      and are_alike(@sets, slot / size, slot % size, set, place)
+  )
+}
+
+// Two places have the same order, and their sets have the same orders. A set that was made by hand
+// can have an order twice, and then its copies count apart, as they do in a report.
+pub spec fn are_alike(
+  sets: [List<Order>],
+  set: Int,
+  place: Int,
+  other_set: Int,
+  other_place: Int,
+) -> Bool {
+  sets.get(set) is some(orders)
+    and sets.get(other_set) is some(others)
+    and is_permutation(orders, others)
+    and orders.get(place) is some(order)
+    and others.get(other_place) == order
+    and orders[..place].count_of(order) == others[..other_place].count_of(order)
 }
 
 // Nobody holds this order, and each one before it is held, going by set and then by place.

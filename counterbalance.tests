@@ -151,7 +151,6 @@ test "a report prints as two tables and a verdict" {
   expect "{study_with(drinks, "cccc").report()}".ends_with("\n\nBalanced.")
 }
 
-// NOTES.md asks the owner about the next two.
 test "a report asks for whole sets, even where parts of six sets are one order from balance" {
   var study = Study(["A", "B", "C", "D"]), rng = random.new(1)
   while Set.of(study.sets.map(orders => orders.sorted())).size < 6 or not study.needs_a_set() {
@@ -170,9 +169,9 @@ test "a report asks for whole sets, even where parts of six sets are one order f
   expect study.report().is_balanced
 }
 
-test "a newcomer gets the earliest free order, even if the report needs another" {
+test "a newcomer gets the order that the report needs, even if an earlier one is free" {
   var study = study_with(drinks[..2], "xxcx")
   expect study.report().needed_orders == [["tonic", "cola"]]
   study.complete(study.enroll("ed", no_numbers).id)
-  expect study.report().needed_orders == [["tonic", "cola"], ["tonic", "cola"]]
+  expect study.report().needed_orders == []
 }

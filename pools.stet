@@ -107,7 +107,7 @@ fn add_set(
 }
 
 // The places of a set, in the sequence that sorts their orders.
-fn sorted_places(orders: [Order]) -> List<Int> {
+pub fn sorted_places(orders: [Order]) -> List<Int> {
   claim is_permutation(result, range_list(0, orders.size))
   claim every place in result { 0 <= place < orders.size }
   claim is_permutation(result.map(place => orders[place]), orders)

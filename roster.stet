@@ -1,6 +1,5 @@
 // Who holds which order. A slot is an order's number, counting from 0 through all of a study's
-// sets. The lowest free slot is always handed out next, which is what puts an abandoned order ahead
-// of any that nobody has had.
+// sets. Slots go out for the first time in sequence, and again whenever they've been abandoned.
 
 part proofs/roster
 
@@ -15,7 +14,7 @@ pub type Roster {
   pub readonly entries: Map<Text, Entry>,
   // For each slot that has been handed out, who has it now. It's none while the slot is abandoned.
   pub readonly holders: List<Text?>,
-  pub readonly next_slot: Size,
+  pub readonly first_free: Size,
 }
   // Everyone but a dropout holds their slot, so no two of them have the same one.
   claim every id, entry in @entries {
@@ -36,12 +35,12 @@ pub type Roster {
     any _, entry in @entries { entry.slot == slot }
   }
 
-  // The next slot is the lowest that's free.
-  claim @next_slot <= @holders.size
-    and (every slot in 0..@next_slot { @holders[slot] is not none })
-    and (@next_slot == @holders.size or @holders[@next_slot] is none)
+  // No slot below `first_free` is free.
+  claim @first_free <= @holders.size
+    and (every slot in 0..@first_free { @holders[slot] is not none })
+    and (@first_free == @holders.size or @holders[@first_free] is none)
 
-pub fn Roster.new() -> Roster { Roster { entries: Map(), holders: [], next_slot: 0 } }
+pub fn Roster.new() -> Roster { Roster { entries: Map(), holders: [], first_free: 0 } }
 
 // Rebuilds a roster from its entries. Returns none if someone is listed twice, or has a slot that
 // was already taken or was reached by skipping another.
@@ -80,24 +79,24 @@ pub fn Roster.restore(people: [(Text, Entry)]) -> Roster? {
   Roster {
     entries,
     holders,
-    next_slot: holders.find_where(holder => holder is none) else holders.size,
+    first_free: holders.find_where(holder => holder is none) else holders.size,
   }
 }
 
-// Gives the next slot to someone new.
-pub fn Roster.enroll(edit self, id: Str) {
+// Gives someone new a slot that was abandoned, or the first that nobody has had.
+pub fn Roster.enroll(edit self, id: Str, slot: Size) {
   proved require not @entries.has(id)
+  proved require slot == @holders.size or (slot < @holders.size and @holders[slot] is none)
 
-  claim @entries.get(id) == Entry { slot: old @next_slot, status: :active }
+  claim @entries.get(id) == Entry { slot, status: :active }
   claim others_are_unchanged(old self, self, id)
   claim @entries.entry_list()
     == old @entries.entry_list() + [MapEntry { key: id, value: @entries[id] }]
-  claim @holders.size == max(old @holders.size, old @next_slot + 1)
+  claim @holders.size == max(old @holders.size, slot + 1)
 
-  slot = @next_slot
   @entries[id] = Entry { slot, status: :active }
   if slot == @holders.size { @holders.push(id) } else { @holders[slot] = id }
-  while @next_slot < @holders.size and @holders[@next_slot] is not none { @next_slot += 1 }
+  while @first_free < @holders.size and @holders[@first_free] is not none { @first_free += 1 }
 }
 
 pub fn Roster.complete(edit self, id: Str) fails Problem {
@@ -112,7 +111,7 @@ pub fn Roster.abandon(edit self, id: Str) fails Problem {
   slot = @active_slot(id)
   @entries[id] = Entry { slot, status: :abandoned }
   @holders[slot] = none
-  @next_slot = min(@next_slot, slot)
+  @first_free = min(@first_free, slot)
 }
 
 // Returns who finished this slot's order, if anyone has.

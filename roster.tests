@@ -2,16 +2,16 @@ fn roster_of(ids: [Text]) -> Roster {
   require Set.of(ids).size == ids.size
 
   var roster = Roster()
-  for id in ids { roster.enroll(id) }
+  for id in ids { roster.enroll(id, roster.first_free) }
   roster
 }
 
-test "abandoned slots are handed out again, lowest first, before a new one" {
+test "the first free slot is the lowest that was abandoned, or else a new one" {
   var roster = roster_of(["ann", "bo", "cy", "di"])
   roster.abandon("cy")
   roster.abandon("ann")
   roster.complete("bo")
-  for id in ["ed", "flo", "gus"] { roster.enroll(id) }
+  for id in ["ed", "flo", "gus"] { roster.enroll(id, roster.first_free) }
   expect roster.holders == ["ed", "bo", "flo", "di", "gus"]
   expect roster.entries.get("cy") == Entry { slot: 2, status: :abandoned }
 }
@@ -19,7 +19,7 @@ test "abandoned slots are handed out again, lowest first, before a new one" {
 test "a dropout can neither finish nor free the slot of their replacement" {
   var roster = roster_of(["ann"])
   roster.abandon("ann")
-  roster.enroll("bo")
+  roster.enroll("bo", 0)
   expect roster.complete("ann") fails :already_abandoned("ann")
   expect roster.abandon("ann") fails :already_abandoned("ann")
   expect roster.holders == ["bo"]

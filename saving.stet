@@ -66,7 +66,12 @@ pub Study is StandIn {
       roster.entries_decide(restored, study.roster)
     }
 
-    Study { conditions, sets, roster: restored }
+    Study {
+      conditions,
+      sets,
+      vacancies: Vacancies.restore(sets, restored.holders),
+      roster: restored,
+    }
   }
 }
 

@@ -13,7 +13,7 @@ proof fn slot_is_held(study: Study, set: Int, place: Int) {
 
 proof fn next_slot_is_earliest_free(study: Study) {
   size = study.set_size()
-  (set, place) = (study.roster.next_slot / size, study.roster.next_slot % size)
+  (set, place) = (study.roster.first_free / size, study.roster.first_free % size)
   claim study.is_earliest_free(set, place)
 
   slot_is_held(study, set, place)
@@ -21,7 +21,7 @@ proof fn next_slot_is_earliest_free(study: Study) {
 
 // The next slot is one that was abandoned, unless there's none.
 proof fn dropouts_come_first(study: Study) {
-  slot = study.roster.next_slot
+  slot = study.roster.first_free
   claim if slot < study.roster.holders.size {
     study.has_handed_out(slot / study.set_size(), slot % study.set_size())
   } else {
@@ -168,7 +168,7 @@ proof fn slots_agree_with_people(
 
 proof fn is_full_if_no_slot_is_free(study: Study) {
   size = study.set_size()
-  claim study.is_full() == (study.roster.next_slot == study.sets.size * size)
+  claim study.is_full() == (study.roster.first_free == study.sets.size * size)
 
   next_slot_is_earliest_free(study)
 }

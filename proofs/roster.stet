@@ -9,7 +9,7 @@ pub proof fn count_holders(roster: Roster, ids: [Text], slots: Int) {
 
   require every id, entry in roster.entries { entry.status == :abandoned or ids.has(id) }
 
-  claim ids.size <= slots and (ids.size == slots) == (roster.next_slot == slots)
+  claim ids.size <= slots and (ids.size == slots) == (roster.first_free == slots)
 
   pigeonhole_in_range(
     ids,
@@ -17,7 +17,7 @@ pub proof fn count_holders(roster: Roster, ids: [Text], slots: Int) {
     0,
     slots,
   )
-  if roster.next_slot == slots { pigeonhole(roster.holders, holder => holder else "", ids) }
+  if roster.first_free == slots { pigeonhole(roster.holders, holder => holder else "", ids) }
 }
 
 // The rest of a roster follows from its entries.

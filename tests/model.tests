@@ -120,9 +120,24 @@ fn picked(people: [Participant], pick: u8) -> Int? {
   if people.is_empty() { none } else { people.size - 1 - Int(pick) % people.size }
 }
 
+// In the sets that have the same orders, fewer people hold this one than hold some other.
+fn is_short(study: Study, people: [Participant], set: Int, place: Int) -> Bool {
+  pool = study.sets[set].sorted()
+  held = people
+    .filter(person => person.status != :abandoned and study.sets[person.set].sorted() == pool)
+    .map(person => person.order)
+  holders = held.count(order => order == study.sets[set][place])
+  pool.any(other => holders < held.count(order => order == other))
+}
+
+fn next_place(study: Study, people: [Participant]) -> (Int, Int) {
+  free = places_without(study, people, [:active, :completed])
+  short = free.first_where(((set, place)) => is_short(study, people, set, place))
+  short else free.first() else (study.sets.size, 0)
+}
+
 fn enroll(edit study: Study, edit people: List<Participant>, edit rng: random.Rng) {
-  (set, place) =
-    places_without(study, people, [:active, :completed]).first() else (study.sets.size, 0)
+  (set, place) = next_place(study, people)
   id = "p{people.size}"
   person = study.enroll(id, limit => rng.below(limit))
   expect person == Participant { id, status: :active, set, place, order: study.sets[set][place] }
