@@ -195,6 +195,25 @@ test "a study agrees with a plain list of people" (
   }
 }
 
+test "newcomers get the model's places, after any share of a larger study drops out" (
+  count: ConditionCount,
+  seed: u8,
+  dropout_chances: [u8; 3],
+) {
+  var study = Study(names(count)), people = List<Participant>(), rng = random.new(seed)
+  for chance in dropout_chances {
+    for _ in 0..rng.below(30) { enroll(edit study, edit people, edit rng) }
+    for edit person in people {
+      if rng.below(256) < chance { end(edit study, edit person, :abandoned) }
+      if rng.below(3) == 0 { end(edit study, edit person, :completed) }
+    }
+
+    if rng.below(2) == 0 { study = json.decode_saved<Study>(json.encode(study)) }
+  }
+
+  for _ in 0..20 { enroll(edit study, edit people, edit rng) }
+}
+
 test "a report pools the sets that have the same orders, however they were shuffled" {
   count = each(2..=9)
   var study = Study(names(count)), rng = random.new(each(1, 2, 3))

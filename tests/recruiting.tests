@@ -1,6 +1,7 @@
 // A user who recruits as many people as a report asks for ends up with a balanced study.
 
 import counterbalance { Order, Study }
+import json
 import random
 
 // The number that leaves a shuffled list as it was.
@@ -25,6 +26,90 @@ test "a newcomer gets the order that the report asks for, and restores balance" 
   expect newcomer.order == ["B", "A"] and (newcomer.set, newcomer.place) == (1, 1)
   study.complete("p7")
   expect study.report().is_balanced and study.report().completions_to_finish == 2
+}
+
+// Enrolls someone for whom no set should be opened, and returns their set, place and order.
+fn join(edit study: Study, id: Str) -> (Int, Int, Text) {
+  newcomer = study.enroll(id, _ => panic("no set is needed"))
+  (newcomer.set, newcomer.place, newcomer.order.join(""))
+}
+
+test "the other abandoned orders follow, before a set is opened" {
+  var study = study_with(["A", "B"], "xccxcx")
+  expect join(edit study, "p7") == (1, 1, "BA")
+  study.complete("p7")
+  expect join(edit study, "p8") == (0, 0, "AB")
+  expect join(edit study, "p9") == (2, 1, "BA")
+  expect study.enroll("p10", unshuffled).set == 3
+}
+
+test "a recruit holds their order while they're active, and not once they drop out" {
+  var study = study_with(["A", "B"], "xccxcx")
+  _ = join(edit study, "p7")
+  var after_dropout = copy study
+  after_dropout.abandon("p7")
+  expect join(edit study, "p8") == (0, 0, "AB")
+  expect join(edit after_dropout, "p8") == (1, 1, "BA")
+}
+
+test "an order can be short before anyone has finished" {
+  var study = study_with(["A", "B"], "xaaxax")
+  expect study.report().is_balanced
+  expect join(edit study, "p7") == (1, 1, "BA")
+}
+
+test "recruits who enroll together get the listed orders" {
+  var study = study_with(["A", "B", "C"], "xxxxxc" + "ccccxx" + "cccccx")
+  expect study.report().needed_orders == [["A", "C", "B"], ["B", "A", "C"]]
+  expect join(edit study, "p19") == (0, 4, "ACB")
+  expect join(edit study, "p20") == (1, 5, "BAC")
+  for id in ["p19", "p20"] { study.complete(id) }
+  expect study.report().is_balanced and study.report().completions_to_finish == 6
+}
+
+test "a short order that nobody has had goes before an abandoned one that isn't short" {
+  var study = study_with(["A", "B", "C", "D"], "aaaa"), numbers: List<Int> = [3, 2, 0, 3, 2, 1]
+  _ = study.enroll("p5", _ => numbers.remove(0))
+  expect study.sets[1].map(order => order.join("")) == ["BADC", "ACBD", "CDAB", "DBCA"]
+  for number in 1..=4 { study.abandon("p{number}") }
+  study.complete("p5")
+  expect study.report().completions_to_balance() == 3
+
+  for place in 1..4 {
+    expect join(edit study, "p{5 + place}") == (1, place, study.sets[1][place].join(""))
+  }
+
+  for number in 6..=8 { study.complete("p{number}") }
+  expect study.report().is_balanced
+  for place in 0..4 {
+    expect join(edit study, "p{9 + place}") == (0, place, study.sets[0][place].join(""))
+  }
+
+  expect study.enroll("p13", unshuffled).set == 2
+}
+
+test "a study that an earlier version saved gives out the short order" {
+  saved = `{"conditions":["A","B"],`
+    + `"sets":[[["A","B"],["B","A"]],[["A","B"],["B","A"]],[["A","B"],["B","A"]]],"participants":[`
+    + `{"id":"p1","status":"abandoned","set":0,"place":0},`
+    + `{"id":"p2","status":"completed","set":0,"place":1},`
+    + `{"id":"p3","status":"completed","set":1,"place":0},`
+    + `{"id":"p4","status":"abandoned","set":1,"place":1},`
+    + `{"id":"p5","status":"completed","set":2,"place":0},`
+    + `{"id":"p6","status":"abandoned","set":2,"place":1}]}`
+  var study = json.decode_saved<Study>(saved)
+  expect study == study_with(["A", "B"], "xccxcx") and json.encode(study) == saved
+  expect join(edit study, "p7") == (1, 1, "BA")
+}
+
+test "with no dropouts, places go out in sequence" {
+  var study = Study(List.filled_by(each(1..=7), number => "c{number}")), rng = random.new(1)
+  size = study.set_size()
+  for number in 0..20 * size {
+    newcomer = study.enroll("{number}", limit => rng.below(limit))
+    expect (newcomer.set, newcomer.place) == (number / size, number % size)
+    if rng.below(2) == 0 { study.complete(newcomer.id) }
+  }
 }
 
 type ConditionCount = Int where 1 <= it <= 7
@@ -98,4 +183,49 @@ test "recruiting by a report restores balance, whoever has dropped out" {
 
     recruit_by_report(edit study, [:arrive, :arrive, :drop_out(0), :finish(0)])
   }
+}
+
+// Loads a study of these sets, each of whose orders is spelled with a letter for each condition.
+// Its first `handed_out` places have been given to people who are still active.
+fn load_by_hand(spelled: [Text], handed_out: Int) -> Study {
+  sets = spelled.map(set => set.words().map(word => word.char_list().map(letter => "{letter}")))
+  size = sets[0].size
+  people = List.filled_by(
+    handed_out,
+    slot => "\{\"id\":\"{slot}\",\"status\":\"active\",\"set\":{slot / size},\"place\":{slot % size}}",
+  )
+  json.decode_saved<Study>(
+    `{"conditions":`
+      + json.encode(sets[0][0].sorted())
+      + `,"sets":`
+      + json.encode(sets)
+      + `,"participants":[`
+      + people.join(",")
+      + "]}"
+  )
+}
+
+test "recruiting by a report works for balanced sets that aren't Williams's" (seed: u8) {
+  // These two squares share their first and last orders, and so aren't told apart by one order.
+  one = "ABCDEF BDAFCE CAEBFD DFBEAC ECFADB FEDCBA"
+  other = "ABCDEF BDFACE CFBEAD DAEBFC ECAFDB FEDCBA"
+
+  // Two of this square make a set that has each order twice.
+  nine = "ABDCGIEFH BCEAHGFDI CAFBIHDEG DHIFEBAGC EIGDFCBHA FGHEDACIB GECHBFIAD HFAICDGBE IDBGAEHCF"
+  twice = nine.words().map(word => "{word} {word}").join(" ")
+
+  var rng = random.new(seed)
+  var study = if each(true, false) {
+    load_by_hand([one, other, other, one, other], 25 + rng.below(6))
+  } else {
+    load_by_hand([twice, "{nine} {nine}", twice], 37 + rng.below(18))
+  }
+
+  chance = rng.below(100)
+  for person in study.participants() {
+    if rng.below(100) < chance { study.abandon(person.id) } else { study.complete(person.id) }
+  }
+
+  recruit_by_report(edit study, [])
+  expect json.decode_saved<Study>(json.encode(study)) == study
 }
