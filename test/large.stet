@@ -40,8 +40,40 @@ fn run(condition_count: Int, enrollments: Int) {
   )
 }
 
+// A fifth of everyone drops out before any of them is replaced. Half of those leave the earliest
+// sets empty, so that their places are free but aren't short.
+fn replace_a_fifth(condition_count: Int, enrollments: Int) {
+  start = Clock.monotonic()
+  var study = Study(List.filled_by(condition_count, number => "sample {number}"))
+  var rng = random.new(2)
+  for number in 0..enrollments { _ = study.enroll("{number}", limit => rng.below(limit)) }
+  for number in 0..enrollments {
+    if number < enrollments / 10 or rng.below(9) == 0 {
+      study.abandon("{number}")
+    } else {
+      study.complete("{number}")
+    }
+  }
+
+  study = json.decode_saved<Study>(json.encode(study))
+  report = study.report()
+  for number in 0..report.completions_to_finish {
+    study.complete(study.enroll("late {number}", limit => rng.below(limit)).id)
+    if number + 1 == report.completions_to_balance() and not study.report().is_balanced {
+      fail Wrong { what: "the needed orders didn't restore balance" }
+    }
+  }
+
+  if study.report().completions_to_finish > 0 { fail Wrong { what: "a place wasn't refilled" } }
+  Console.print(
+    "{condition_count} conditions, a fifth of {enrollments} replaced: {Clock.monotonic() - start}"
+  )
+}
+
 fn main() {
   run(2, 100_000)
   run(12, 100_000)
   run(301, 2_000)
+  replace_a_fifth(2, 100_000)
+  replace_a_fifth(12, 100_000)
 }
