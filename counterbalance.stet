@@ -10,19 +10,21 @@ pub module
 
 must only panic explicitly
 
-part saving, proofs/counterbalance
+part saving, proofs/counterbalance, proofs/next_slot
 
 import json { Json }
 import unicode
 import ./balance { has_each_once, has_no_repeats, is_balanced, is_balanced_set }
 import ./order_set
+import ./pooling
 import ./pools
 import ./problem
 import ./report
 import ./roster { Entry, Roster }
 import ./selection { all_orders, orders_where }
 import ./tally { Tally, is_tally_of }
-import ./vacancies { Vacancies }
+import ./vacancies
+import ./vacancies { Vacancies, are_held_by }
 import ./williams
 
 pub type Order = balance.Order
@@ -50,6 +52,10 @@ pub type Study {
 
   // A set is opened only when its first order is handed out.
   claim @sets.size == @roster.holders.size.ceil_div(williams.set_size(@conditions.size))
+
+  // The index of vacancies is never out of date.
+  claim @vacancies.fits(@sets, williams.set_size(@conditions.size))
+  claim are_held_by(@vacancies.slots, @roster.holders)
 
 // Starts a study with nobody in it. Two names that differ only in case, or in the space around
 // them, count as one condition that's listed twice.
@@ -124,7 +130,8 @@ pub fn Study.enroll<E>(edit self, id: Str, random_below: fn(Int) -> Int fails E)
   claim if succeeds { (old self).goes_next(result.set, result.place) }
   claim if succeeds { @sets.size == max(old @sets.size, result.set + 1) }
 
-  // A set is opened only once every dropout has been replaced.
+  // A set is opened just when no place is free, and so only once every dropout has been replaced.
+  claim if succeeds { (@sets.size > old @sets.size) == (old self).is_full() }
   claim if @sets.size > old @sets.size { (old self).has_replaced_every_dropout() }
 
   // A place that nobody has had waits for that too, unless its order is short.
@@ -135,16 +142,26 @@ pub fn Study.enroll<E>(edit self, id: Str, random_below: fn(Int) -> Int fails E)
   }
 
   if @roster.entries.has(id) { fail Problem.already_enrolled(id) }
-  slot = @vacancies.earliest_short() else @roster.first_free
-  proof next_slot_is_earliest_free(self)
+  slot = @next_slot()
   proof dropouts_come_first(self)
+  proof is_full_if_no_slot_is_free(self)
   if @needs_a_set() {
     @sets.push(order_set.draw(@conditions, random_below))
+    prove @sets[..@sets.size - 1] == old @sets
     @vacancies.add_last_set(@sets)
   }
 
   @roster.enroll(id, slot)
+  spec before = @vacancies
   @vacancies.set_held(slot, true)
+  proof vacancies.holding_keeps_the_fit(
+    before,
+    @vacancies,
+    @sets,
+    (old self).set_size(),
+    slot,
+    true,
+  )
   proof newcomer_is_listed_last(old self, self, @describe(id, Entry { slot, status: :active }))
   @describe(id, Entry { slot, status: :active })
 }
@@ -167,7 +184,16 @@ pub fn Study.abandon(edit self, id: Str) fails Problem {
   }
 
   @roster.abandon(id)
-  @vacancies.set_held(@roster.entries[id].slot, false)
+  slot = @roster.entries[id].slot
+  @vacancies.set_held(slot, false)
+  proof vacancies.holding_keeps_the_fit(
+    old @vacancies,
+    @vacancies,
+    @sets,
+    (old self).set_size(),
+    slot,
+    false,
+  )
 }
 
 pub fn Study.participant(self, id: Str) -> Participant? {
@@ -285,6 +311,27 @@ pub fn Study.report(self) -> Report {
   }
 }
 
+fn Study.next_slot(self) -> Size {
+  spec size = @set_size()
+  spec holders = @roster.holders
+  claim @goes_next(result / size, result % size)
+  claim result == @roster.first_free
+    or (@is_short(result / size, result % size) and @roster.first_free < result < @sets.size * size)
+
+  // No slot is skipped, which loading relies on.
+  claim result == holders.size or (result < holders.size and holders[result] is none)
+
+  if @vacancies.earliest_short() is some(slot) {
+    proof wanted_slot_goes_next(self, slot)
+    proof wanted_slot_skips_none(self, slot)
+    return slot
+  }
+
+  proof nothing_is_short(self)
+  proof first_free_is_earliest(self)
+  @roster.first_free
+}
+
 // Whether the first free slot is past the sets that have been opened.
 fn Study.needs_a_set(self) -> Bool { @roster.first_free / @set_size() == @sets.size }
 
@@ -354,7 +401,8 @@ pub spec fn Study.is_full(self) -> Bool {
 
 // The earliest free place whose order is short, or if no order is short, the earliest free place.
 pub spec fn Study.goes_next(self, set: Int, place: Int) -> Bool {
-  if @has_a_short_order() { @is_earliest_short(set, place) } else { @is_earliest_free(set, place) }
+  opaque
+  if @has_a_short_order() { @is_earliest_wanted(set, place) } else { @is_earliest_free(set, place) }
 }
 
 pub spec fn Study.has_a_short_order(self) -> Bool {
@@ -363,17 +411,23 @@ pub spec fn Study.has_a_short_order(self) -> Bool {
   }
 }
 
-// This place is free and its order is short, which isn't so of any place before it.
-pub spec fn Study.is_earliest_short(self, set: Int, place: Int) -> Bool {
-  not @is_held(set, place) and @is_short(set, place) and every other_set in 0..=set {
-    every other_place in 0..if other_set == set { place } else { @set_size() } {
-      @is_held(other_set, other_place) or not @is_short(other_set, other_place)
+// This place is wanted and none before it is, going by set and then by place.
+pub spec fn Study.is_earliest_wanted(self, set: Int, place: Int) -> Bool {
+  @is_wanted(set, place)
+    and (every earlier in 0..place { not @is_wanted(set, earlier) })
+    and every earlier_set in 0..set {
+      every any_place in 0..@set_size() { not @is_wanted(earlier_set, any_place) }
     }
-  }
+}
+
+pub spec fn Study.is_wanted(self, set: Int, place: Int) -> Bool {
+  opaque
+  @is_short(set, place) and not @is_held(set, place)
 }
 
 // In its pool, fewer people hold this order than hold some other.
 pub spec fn Study.is_short(self, set: Int, place: Int) -> Bool {
+  opaque
   0 <= set < @sets.size
     and 0 <= place < @set_size()
     and any other in 0..@set_size() { @holders_in_pool(set, place) < @holders_in_pool(set, other) }

@@ -1,6 +1,8 @@
 // A list of numbers that keeps track of its lowest. It's a binary tree laid out as a heap is, but
 // no item ever moves, so two lists that have the same items are identical.
 
+part proofs/min_list
+
 // An item that stands for no number, since it's above all others.
 pub const blank = Int.max_value()
 
@@ -8,23 +10,52 @@ pub const blank = Int.max_value()
 data Node { item: Int, lowest: Int }
 
 pub type MinList { nodes: List<Node> }
+  claim every at in 0..@nodes.size { is_current(@nodes, at) }
 
-pub fn MinList.new() -> MinList { MinList { nodes: [] } }
+pub fn MinList.new() -> MinList {
+  claim result.items().is_empty()
 
-pub fn MinList.size(self) -> Size { @nodes.size }
+  MinList { nodes: [] }
+}
+
+pub fn MinList.size(self) -> Size {
+  claim result == @items().size
+
+  @nodes.size
+}
 
 // It's `blank` if the list is empty.
-pub fn MinList.lowest(self) -> Int { lowest_from(@nodes, 0) }
+pub fn MinList.lowest(self) -> Int {
+  claim every item in @items() { result <= item }
+  claim result == blank or @items().has(result)
+
+  proof root_is_lowest(self)
+  lowest_from(@nodes, 0)
+}
 
 pub fn MinList.push(edit self, item: Int) {
+  claim @items() == old @items() + [item]
+
   @nodes.push(Node { item: blank, lowest: blank })
   @set(@nodes.size - 1, item)
 }
 
 pub fn MinList.set(edit self, index: Size, item: Int) {
+  proved require index < @items().size
+
+  claim @items() == (old @items()).with_item_at(index, item)
+
   @nodes[index].item = item
   var at = index
   loop {
+    invariant 0 <= at < @nodes.size == old @nodes.size
+    invariant every other in 0..@nodes.size { other == at or is_current(@nodes, other) }
+    invariant every other, node in @nodes {
+      node.item == if other == index { item } else { (old @nodes)[other].item }
+    }
+
+    decreases at
+
     below = min(lowest_from(@nodes, 2 * at + 1), lowest_from(@nodes, 2 * at + 2))
     lowest = min(@nodes[at].item, below)
     if lowest == @nodes[at].lowest { return }
@@ -37,3 +68,5 @@ pub fn MinList.set(edit self, index: Size, item: Int) {
 fn lowest_from(nodes: [Node], at: Size) -> Int {
   if at < nodes.size { nodes[at].lowest } else { blank }
 }
+
+pub spec fn MinList.items(self) -> [Int] { @nodes.map(node => node.item) }

@@ -111,10 +111,35 @@ pub fn sorted_places(orders: [Order]) -> List<Int> {
   claim is_permutation(result, range_list(0, orders.size))
   claim every place in result { 0 <= place < orders.size }
   claim is_permutation(result.map(place => orders[place]), orders)
+  claim every later in 0..result.size {
+    every earlier in 0..later { is_before(orders, result[earlier], result[later]) }
+  }
 
   places = List.filled_by(orders.size, place => place)
   prove places.map(place => orders[place]) == orders
-  places.sorted_by(place => orders[place][..])
+  prove every later in 0..places.size {
+    every earlier in 0..later { places[earlier] < places[later] }
+  }
+
+  sorted = places.sorted_by(place => orders[place][..])
+  prove every later in 0..sorted.size {
+    every earlier in 0..later { not orders[sorted[later]] < orders[sorted[earlier]] }
+  }
+
+  prove every later in 0..sorted.size {
+    every earlier in 0..later {
+      orders[sorted[earlier]] < orders[sorted[later]]
+        or orders[sorted[later]] == orders[sorted[earlier]]
+    }
+  }
+
+  prove every later in 0..sorted.size {
+    every earlier in 0..later {
+      orders[sorted[earlier]] < orders[sorted[later]] or sorted[earlier] < sorted[later]
+    }
+  }
+
+  sorted
 }
 
 fn add_finishers(edit counts: [Int], places: [Int], first_slot: Size, roster: Roster) {
@@ -168,6 +193,13 @@ fn add_missing(edit needed: List<Order>, orders: [Order], counts: [Int]) {
 
     needed.grow_by(highest - counts[rank], missing)
   }
+}
+
+// One place comes before another when their set is sorted. Copies of an order keep their sequence.
+pub spec fn is_before(orders: [Order], place: Int, other: Int) -> Bool {
+  orders.get(place) is some(one)
+    and orders.get(other) is some(two)
+    and (one < two or (one == two and place < other))
 }
 
 // The orders of these sets that have been finished, where each set has `size` orders.

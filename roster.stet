@@ -93,6 +93,9 @@ pub fn Roster.enroll(edit self, id: Str, slot: Size) {
   claim @entries.entry_list()
     == old @entries.entry_list() + [MapEntry { key: id, value: @entries[id] }]
   claim @holders.size == max(old @holders.size, slot + 1)
+  claim every other, holder in @holders {
+    holder == if other == slot { id } else { (old @holders)[other] }
+  }
 
   @entries[id] = Entry { slot, status: :active }
   if slot == @holders.size { @holders.push(id) } else { @holders[slot] = id }

@@ -55,7 +55,6 @@ pub Study is StandIn {
         )
       )
     )
-    if sets.size != restored.holders.size.ceil_div(size) { return none }
     prove every study: Study {
       if is_saved_form(old saved, study) {
         identical(restored.entries.entry_list(), study.roster.entries.entry_list())
@@ -66,12 +65,15 @@ pub Study is StandIn {
       roster.entries_decide(restored, study.roster)
     }
 
-    Study {
-      conditions,
-      sets,
-      vacancies: Vacancies.restore(sets, restored.holders),
-      roster: restored,
+    if sets.size != restored.holders.size.ceil_div(size) { return none }
+    open = Vacancies.restore(sets, proof_only(size), restored.holders)
+    prove every study: Study {
+      if is_saved_form(old saved, study) { vacancies.is_copy(open, study.vacancies) }
+    } by {
+      vacancies.sets_and_holders_decide(open, study.vacancies, sets, size, restored.holders)
     }
+
+    Study { conditions, sets, roster: restored, vacancies: open }
   }
 }
 

@@ -11,7 +11,7 @@ proof fn slot_is_held(study: Study, set: Int, place: Int) {
   prove slot / study.set_size() == set and slot % study.set_size() == place
 }
 
-proof fn next_slot_is_earliest_free(study: Study) {
+proof fn first_free_is_earliest(study: Study) {
   size = study.set_size()
   (set, place) = (study.roster.first_free / size, study.roster.first_free % size)
   claim study.is_earliest_free(set, place)
@@ -19,7 +19,7 @@ proof fn next_slot_is_earliest_free(study: Study) {
   slot_is_held(study, set, place)
 }
 
-// The next slot is one that was abandoned, unless there's none.
+// The first free slot is one that was abandoned, unless there's none.
 proof fn dropouts_come_first(study: Study) {
   slot = study.roster.first_free
   claim if slot < study.roster.holders.size {
@@ -170,7 +170,7 @@ proof fn is_full_if_no_slot_is_free(study: Study) {
   size = study.set_size()
   claim study.is_full() == (study.roster.first_free == study.sets.size * size)
 
-  next_slot_is_earliest_free(study)
+  first_free_is_earliest(study)
 }
 
 // Holders and held orders pair off, so there are as many holders as orders just when all are held.
