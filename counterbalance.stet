@@ -23,7 +23,6 @@ import ./report
 import ./roster { Entry, Roster }
 import ./selection { all_orders, orders_where }
 import ./tally { Tally, is_tally_of }
-import ./vacancies
 import ./vacancies { Vacancies, are_held_by }
 import ./williams
 
@@ -147,21 +146,11 @@ pub fn Study.enroll<E>(edit self, id: Str, random_below: fn(Int) -> Int fails E)
   proof is_full_if_no_slot_is_free(self)
   if @needs_a_set() {
     @sets.push(order_set.draw(@conditions, random_below))
-    prove @sets[..@sets.size - 1] == old @sets
     @vacancies.add_last_set(@sets)
   }
 
   @roster.enroll(id, slot)
-  spec before = @vacancies
   @vacancies.set_held(slot, true)
-  proof vacancies.holding_keeps_the_fit(
-    before,
-    @vacancies,
-    @sets,
-    (old self).set_size(),
-    slot,
-    true,
-  )
   proof newcomer_is_listed_last(old self, self, @describe(id, Entry { slot, status: :active }))
   @describe(id, Entry { slot, status: :active })
 }
@@ -184,16 +173,7 @@ pub fn Study.abandon(edit self, id: Str) fails Problem {
   }
 
   @roster.abandon(id)
-  slot = @roster.entries[id].slot
-  @vacancies.set_held(slot, false)
-  proof vacancies.holding_keeps_the_fit(
-    old @vacancies,
-    @vacancies,
-    @sets,
-    (old self).set_size(),
-    slot,
-    false,
-  )
+  @vacancies.set_held(@roster.entries[id].slot, false)
 }
 
 pub fn Study.participant(self, id: Str) -> Participant? {
@@ -311,6 +291,7 @@ pub fn Study.report(self) -> Report {
   }
 }
 
+// The slot for a newcomer. It's past the opened sets if none of theirs is free.
 fn Study.next_slot(self) -> Size {
   spec size = @set_size()
   spec holders = @roster.holders
@@ -328,7 +309,6 @@ fn Study.next_slot(self) -> Size {
   }
 
   proof nothing_is_short(self)
-  proof first_free_is_earliest(self)
   @roster.first_free
 }
 
@@ -420,6 +400,7 @@ pub spec fn Study.is_earliest_wanted(self, set: Int, place: Int) -> Bool {
     }
 }
 
+// The place is free, and its order is short.
 pub spec fn Study.is_wanted(self, set: Int, place: Int) -> Bool {
   opaque
   @is_short(set, place) and not @is_held(set, place)

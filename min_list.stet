@@ -48,12 +48,7 @@ pub fn MinList.set(edit self, index: Size, item: Int) {
   @nodes[index].item = item
   var at = index
   loop {
-    invariant 0 <= at < @nodes.size == old @nodes.size
     invariant every other in 0..@nodes.size { other == at or is_current(@nodes, other) }
-    invariant every other, node in @nodes {
-      node.item == if other == index { item } else { (old @nodes)[other].item }
-    }
-
     decreases at
 
     below = min(lowest_from(@nodes, 2 * at + 1), lowest_from(@nodes, 2 * at + 2))

@@ -30,7 +30,6 @@ pub fn add_last(edit first_sets: FirstSets, sets: [List<Order>]) -> (Size, List<
 
   // An order decides its Williams square, so only a set that was made by hand takes a second try.
   while pool < set and not has_same_orders(sets[pool], sets[set], places) {
-    invariant pool <= set and every earlier in 0..pool { not is_permutation(sets[earlier], last) }
     decreases set - pool
 
     pool += 1

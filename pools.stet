@@ -117,9 +117,6 @@ pub fn sorted_places(orders: [Order]) -> List<Int> {
 
   places = List.filled_by(orders.size, place => place)
   prove places.map(place => orders[place]) == orders
-  prove every later in 0..places.size {
-    every earlier in 0..later { places[earlier] < places[later] }
-  }
 
   sorted = places.sorted_by(place => orders[place][..])
   prove every later in 0..sorted.size {

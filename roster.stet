@@ -35,7 +35,7 @@ pub type Roster {
     any _, entry in @entries { entry.slot == slot }
   }
 
-  // No slot below `first_free` is free.
+  // `first_free` is the lowest slot that's free.
   claim @first_free <= @holders.size
     and (every slot in 0..@first_free { @holders[slot] is not none })
     and (@first_free == @holders.size or @holders[@first_free] is none)

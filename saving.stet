@@ -66,14 +66,14 @@ pub Study is StandIn {
     }
 
     if sets.size != restored.holders.size.ceil_div(size) { return none }
-    open = Vacancies.restore(sets, proof_only(size), restored.holders)
+    rebuilt = Vacancies.restore(sets, proof_only(size), restored.holders)
     prove every study: Study {
-      if is_saved_form(old saved, study) { vacancies.is_copy(open, study.vacancies) }
+      if is_saved_form(old saved, study) { vacancies.is_copy(rebuilt, study.vacancies) }
     } by {
-      vacancies.sets_and_holders_decide(open, study.vacancies, sets, size, restored.holders)
+      vacancies.sets_and_holders_decide(rebuilt, study.vacancies, sets, size, restored.holders)
     }
 
-    Study { conditions, sets, roster: restored, vacancies: open }
+    Study { conditions, sets, roster: restored, vacancies: rebuilt }
   }
 }
 

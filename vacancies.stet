@@ -3,9 +3,7 @@
 part proofs/vacancies
 
 import ./balance { Order }
-import ./min_list
 import ./min_list { MinList, blank }
-import ./pooling
 import ./pooling { FirstSets, pool_of, rank_of }
 
 // The pool and the rank name the slot's order. `turn` is how many earlier slots have that order.
@@ -51,21 +49,11 @@ pub fn Vacancies.restore(sets: [List<Order>], size: ProofOnly<Int>, holders: [Te
   claim result.fits(sets, size) and are_held_by(result.slots, holders)
 
   var restored = Vacancies()
-  for set in 0..sets.size {
-    invariant restored.fits(sets[..set], size)
-    invariant every slot in restored.slots { not slot.is_held }
-
-    restored.add_last_set(sets[..set + 1])
-  }
-
+  for set in 0..sets.size { restored.add_last_set(sets[..set + 1]) }
   for slot, holder in holders {
     invariant restored.fits(sets, size) and are_held_by(restored.slots, holders[..slot])
 
-    spec before = restored
     if holder is not none { restored.set_held(slot, true) }
-    proof if holder is not none {
-      holding_keeps_the_fit(before, restored, sets, size, slot, true)
-    }
   }
 
   restored
@@ -79,9 +67,7 @@ pub fn Vacancies.earliest_short(self) -> Size? {
 
   slot = @offers.lowest()
   proof if slot != blank { an_offer_is_wanted(self, slot) }
-  prove every other in 0..@slots.size { not is_wanted(@slots, other) or slot <= other } by {
-    if is_wanted(@slots, other) { an_offer_comes_first(self, other) }
-  }
+  prove every other in 0..@slots.size { not is_wanted(@slots, other) or slot <= other }
 
   if slot == blank { none } else { slot }
 }
@@ -107,17 +93,20 @@ pub fn Vacancies.set_held(edit self, slot: Size, is_held: Bool) {
   proved require slot < @slots.size and @slots[slot].is_held != is_held
 
   claim is_changed_at(old self, self, slot, is_held)
+  claim every sets: List<List<Order>> {
+    every size: Int {
+      if (old self).fits(sets, size) { @fits(sets, size) }
+    }
+  } by {
+    holding_keeps_the_fit(old self, self, sets, size, slot, is_held)
+  }
 
   Slot { pool, rank, turn, .. } = @slots[slot]
-  prove is_supply(@pools[pool][rank], @slots, pool, rank)
-  prove is_held or held_count(@slots, pool, rank) > 0
-  prove held_count(@slots, pool, rank) <= @slots.size
   @slots[slot].is_held = is_held
   edit supply = @pools[pool][rank]
   supply.held += if is_held { 1 } else { -1 }
   supply.free.set(turn, if is_held { blank } else { slot })
   @offers.set(pool, offer(@pools[pool]))
-  proof holding_keeps_turns(old @slots, @slots, slot, is_held)
   prove every other_pool, supplies in @pools {
     every other_rank, other in supplies { is_supply(other, @slots, other_pool, other_rank) }
   } by {
@@ -134,13 +123,10 @@ pub fn Vacancies.set_held(edit self, slot: Size, is_held: Bool) {
   }
 }
 
+// Every set has an entry in `pools`, which is empty unless it starts a pool.
 fn Vacancies.add_pool(edit self, order_count: Size) {
   claim identical(@first_sets, old @first_sets) and @slots == old @slots
   claim @shape() == old @shape() + [order_count]
-
-  prove every rank: Int {
-    slot_count(@slots, @pools.size, rank) == 0 and held_count(@slots, @pools.size, rank) == 0
-  }
 
   @pools.push(List.filled(order_count, Supply { held: 0, free: MinList() }))
   @offers.push(blank)
@@ -191,7 +177,6 @@ fn Vacancies.add_slot(edit self, pool: Size, rank: Size) {
     rank,
     old @slots.size,
   )
-  prove every at in 0..@slots.size { @slots[..at] == (old @slots)[..at] }
   prove every other_pool, supplies in @pools {
     every other_rank, other in supplies { is_supply(other, @slots, other_pool, other_rank) }
   } by {
@@ -208,6 +193,7 @@ fn Vacancies.add_slot(edit self, pool: Size, rank: Size) {
   }
 }
 
+// The earliest free slot of those orders of a pool that are short, or a blank if none is.
 fn offer(supplies: [Supply]) -> Int {
   claim is_offer(result, supplies)
 
@@ -219,7 +205,6 @@ fn offer(supplies: [Supply]) -> Int {
     most = max(most, supply.held)
   }
 
-  prove every supply in supplies { is_behind(supply, supplies) == (supply.held < most) }
   for done, supply in supplies {
     invariant every earlier in supplies[..done] {
       earlier.held >= most or every item in earlier.free.items() { earliest <= item }

@@ -28,12 +28,7 @@ proof fn root_is_no_higher(list: MinList, at: Int) {
 
   claim lowest_at(list.nodes, 0) <= list.nodes[at].lowest <= list.nodes[at].item
 
-  prove is_current(list.nodes, at)
-
-  if at > 0 {
-    root_is_no_higher(list, (at - 1) / 2)
-    prove is_current(list.nodes, (at - 1) / 2)
-  }
+  if at > 0 { root_is_no_higher(list, (at - 1) / 2) }
 }
 
 proof fn lowest_is_an_item(list: MinList, at: Int) {
@@ -43,7 +38,6 @@ proof fn lowest_is_an_item(list: MinList, at: Int) {
   claim lowest_at(list.nodes, at) == blank or list.items().has(lowest_at(list.nodes, at))
 
   if at >= list.nodes.size { return }
-  prove is_current(list.nodes, at) and list.items()[at] == list.nodes[at].item
   lowest_is_an_item(list, 2 * at + 1)
   lowest_is_an_item(list, 2 * at + 2)
 }
@@ -55,7 +49,6 @@ pub proof fn items_decide(one: MinList, other: MinList) {
 
   prove every at in 0..one.nodes.size { one.nodes[at] == other.nodes[at] } by {
     items_decide_lowest(one, other, at)
-    prove one.items()[at] == other.items()[at]
   }
 }
 
@@ -66,8 +59,6 @@ proof fn items_decide_lowest(one: MinList, other: MinList, at: Int) {
   claim lowest_at(one.nodes, at) == lowest_at(other.nodes, at)
 
   if at >= one.nodes.size { return }
-  prove is_current(one.nodes, at) and is_current(other.nodes, at)
-  prove one.items()[at] == other.items()[at]
   items_decide_lowest(one, other, 2 * at + 1)
   items_decide_lowest(one, other, 2 * at + 2)
 }

@@ -48,7 +48,6 @@ proof fn holders_are_counted(study: Study, set: Int, place: Int) {
   claim study.holders_in_pool(set, place)
     == vacancies.held_count(slots, slots[at].pool, slots[at].rank)
 
-  prove 0 <= at < slots.size and at / size == set and at % size == place
   vacancies.Slot { pool, rank, .. } = slots[at]
   prove every other, slot in slots {
     (study.is_held(other / size, other % size)
@@ -58,21 +57,6 @@ proof fn holders_are_counted(study: Study, set: Int, place: Int) {
     slot_has_its_order(study, other)
     alike_slots_have_one_order(study, other, at)
   }
-
-  count_by_index(
-    slots,
-    slot => slot.pool == pool and slot.rank == rank and slot.is_held,
-    other => study.is_held(other / size, other % size)
-      and are_alike(study.sets, other / size, other % size, set, place),
-  )
-}
-
-proof fn count_by_index<T: Exact>(items: [T], by_item: fn(T) -> Bool, by_index: fn(Int) -> Bool) {
-  require every at, item in items { by_item(item) == by_index(at) }
-
-  claim items.count(by_item) == range_list(0, items.size).count(by_index)
-
-  if items.size > 0 { count_by_index(items[..items.size - 1], by_item, by_index) }
 }
 
 // Each order of a pool has a place in each of its sets.
@@ -87,7 +71,6 @@ proof fn set_has_the_order(study: Study, set: Int, slot: Int) {
   }
 
   size = study.set_size()
-  slot_has_its_order(study, slot)
   pooling.every_rank_has_a_place(study.sets[set], found.rank)
   place = range_list(0, size).first_where(it => pooling.rank_of(study.sets[set], it) == found.rank)
     else return
@@ -133,22 +116,16 @@ proof fn wanted_slot_goes_next(study: Study, slot: Int) {
   (set, place) = (slot / size, slot % size)
   claim study.goes_next(set, place) and study.is_short(set, place)
 
-  slot_has_its_order(study, slot)
   short_means_short(study, set, place)
-  prove study.is_short(set, place) and study.has_a_short_order()
   prove every earlier in 0..place { not study.is_wanted(set, earlier) } by {
     short_means_short(study, set, earlier)
-    prove set * size + earlier < slot
   }
 
   prove every earlier_set in 0..set {
     every any_place in 0..size { not study.is_wanted(earlier_set, any_place) }
   } by {
     short_means_short(study, earlier_set, any_place)
-    prove earlier_set * size + any_place < slot
   }
-
-  prove study.is_earliest_wanted(set, place)
 }
 
 proof fn nothing_is_short(study: Study) {
@@ -160,7 +137,6 @@ proof fn nothing_is_short(study: Study) {
 
   size = study.set_size()
   slots = study.vacancies.slots
-  slots_are_even(study)
   prove every set in 0..study.sets.size {
     every place in 0..size { not study.is_short(set, place) }
   } by {
@@ -204,8 +180,6 @@ proof fn wanted_slot_skips_none(study: Study, slot: Int) {
       slot_has_its_order(study, other)
       prove other / size == slot / size and other % size > slot % size
       pooling.ranks_differ(study.sets[slot / size], slot % size, other % size)
-    } else {
-      prove other == slot or not vacancies.is_wanted(slots, other)
     }
   }
 

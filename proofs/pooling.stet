@@ -24,7 +24,6 @@ proof fn sorted_alike(orders: [Order], places: [Int], others: [Order], other_pla
   two = other_places.map(place => others[place])
   prove (one == two) == every rank, place in places { orders[place] == others[other_places[rank]] }
   if is_permutation(orders, others) {
-    prove is_permutation(one, two)
     prove every later in 0..one.size {
       every earlier in 0..later { not one[later] < one[earlier] }
     } by {
@@ -36,9 +35,6 @@ proof fn sorted_alike(orders: [Order], places: [Int], others: [Order], other_pla
     }
 
     permutation_sorted(one, two, (a, b) => a < b)
-  } else {
-    permutation_transitive(orders, one, others)
-    prove one != two
   }
 }
 
@@ -75,12 +71,10 @@ pub proof fn ranks_name_orders(orders: [Order], place: Int, others: [Order], oth
       and orders[..place].count_of(order) == others[..other_place].count_of(order))
 
   other = others[other_place]
-  prove orders.count(it => it < order) == others.count(it => it < order)
   prove orders.count(it => it < other) == others.count(it => it < other)
   prove orders[..place].count_of(order) < orders.count_of(order)
   prove others[..other_place].count_of(other) < others.count_of(other)
   if order < other { lower_order_ranks_lower(orders, order, other) }
-  if other < order { lower_order_ranks_lower(others, other, order) }
 }
 
 proof fn lower_order_ranks_lower(orders: [Order], low: Order, high: Order) {
@@ -117,9 +111,6 @@ pub proof fn sets_decide(one: FirstSets, other: FirstSets, sets: [List<Order>]) 
 
   claim identical(one.entry_list(), other.entry_list()) and one == other
 
-  prove every least, set in one { other.get(least) == set }
-  prove every least, set in other { one.get(least) == set }
-
   same_members_sorted(one.entry_list(), other.entry_list(), (a, b) => a.value < b.value)
 }
 
@@ -129,17 +120,12 @@ pub proof fn ranks_differ(orders: [Order], earlier: Int, later: Int) {
   claim rank_of(orders, earlier) != rank_of(orders, later)
 
   ranks_name_orders(orders, earlier, orders, later)
-  prove orders[..later] == orders[..earlier] + [orders[earlier]] + orders[earlier + 1..later]
 }
 
 proof fn rank_is_in_range(orders: [Order], place: Int) {
   require 0 <= place < orders.size
 
   claim 0 <= rank_of(orders, place) < orders.size
-
-  count_before(orders, place, orders.size)
-  prove range_list(0, orders.size)[place] == place and not is_before(orders, place, place)
-  prove range_list(0, orders.size).count(other => is_before(orders, other, place)) < orders.size
 }
 
 pub proof fn every_rank_has_a_place(orders: [Order], rank: Int) {

@@ -1,7 +1,9 @@
 part of vacancies
 
+// How many orders each entry of `pools` has.
 spec fn Vacancies.shape(self) -> [Int] { @pools.map(supplies => supplies.size) }
 
+// The supply agrees with the slots that have its order.
 spec fn is_supply(supply: Supply, slots: [Slot], pool: Int, rank: Int) -> Bool {
   opaque
   items = supply.free.items()
@@ -26,6 +28,7 @@ spec fn is_behind(supply: Supply, supplies: [Supply]) -> Bool {
   any other in supplies { supply.held < other.held }
 }
 
+// The offer is the lowest item of the supplies that are behind.
 spec fn is_offer(offer: Int, supplies: [Supply]) -> Bool {
   opaque
   (every supply in supplies {
@@ -85,21 +88,6 @@ proof fn turns_differ(slots: [Slot], earlier: Int, later: Int) {
   claim slots[earlier].turn < slots[later].turn
 
   prove slots[..later] == slots[..earlier] + [slots[earlier]] + slots[earlier + 1..later]
-}
-
-proof fn holding_keeps_turns(before: [Slot], after: [Slot], at: Int, is_held: Bool) {
-  require 0 <= at < before.size, after == before.with_item_at(at, Slot { ..before[at], is_held })
-  require have_turns(before)
-
-  claim have_turns(after)
-
-  prove every size, slot in after {
-    slot_count(after[..size], slot.pool, slot.rank)
-      == slot_count(before[..size], slot.pool, slot.rank)
-  } by {
-    prove after[..size]
-      == if size <= at { before[..size] } else { before[..size].with_item_at(at, after[at]) }
-  }
 }
 
 proof fn holding_keeps_a_supply(
@@ -168,13 +156,7 @@ proof fn a_short_order_is_on_offer(vacancies: Vacancies, pool: Int, rank: Int) {
     or vacancies.offers.items()[pool] < vacancies.slots.size
 
   slots = vacancies.slots
-  prove is_supply(supplies[rank], slots, pool, rank)
-    and is_offer(vacancies.offers.items()[pool], supplies)
-  prove every other, supply in supplies { supply.held == held_count(slots, pool, other) } by {
-    prove is_supply(supply, slots, pool, other)
-  }
-
-  held_are_some(slots, pool, rank)
+  prove every other, supply in supplies { supply.held == held_count(slots, pool, other) }
 }
 
 proof fn adding_keeps_the_offer(
@@ -191,11 +173,6 @@ proof fn adding_keeps_the_offer(
   require not is_behind(before[rank], before) or offer < slot
 
   claim is_offer(offer, after)
-
-  prove every other, supply in after { supply.held == before[other].held }
-  prove every other, supply in after {
-    is_behind(supply, after) == is_behind(before[other], before)
-  }
 }
 
 proof fn behind_is_short(vacancies: Vacancies, at: Int) {
@@ -206,13 +183,7 @@ proof fn behind_is_short(vacancies: Vacancies, at: Int) {
   supplies = vacancies.pools[pool]
   claim is_short(slots, at) == is_behind(supplies[slots[at].rank], supplies)
 
-  prove every other, supply in supplies { supply.held == held_count(slots, pool, other) } by {
-    prove is_supply(supply, slots, pool, other)
-  }
-
-  prove every rank: Int {
-    0 <= rank < supplies.size or held_count(slots, pool, rank) == 0
-  }
+  prove every other, supply in supplies { supply.held == held_count(slots, pool, other) }
 }
 
 proof fn an_offer_is_wanted(vacancies: Vacancies, offer: Int) {
@@ -222,10 +193,6 @@ proof fn an_offer_is_wanted(vacancies: Vacancies, offer: Int) {
 
   pool = vacancies.offers.items().find_where(it => it == offer) else return
   supplies = vacancies.pools[pool]
-  prove is_offer(offer, supplies)
-  prove any supply in supplies {
-    is_behind(supply, supplies) and supply.free.items().has(offer)
-  }
 
   rank =
     supplies.find_where(it => is_behind(it, supplies) and it.free.items().has(offer)) else return
@@ -233,20 +200,7 @@ proof fn an_offer_is_wanted(vacancies: Vacancies, offer: Int) {
   behind_is_short(vacancies, offer)
 }
 
-proof fn an_offer_comes_first(vacancies: Vacancies, at: Int) {
-  require is_wanted(vacancies.slots, at)
-
-  slot = vacancies.slots[at]
-  claim vacancies.offers.items()[slot.pool] <= at
-
-  supplies = vacancies.pools[slot.pool]
-  behind_is_short(vacancies, at)
-  prove is_supply(supplies[slot.rank], vacancies.slots, slot.pool, slot.rank)
-  prove is_offer(vacancies.offers.items()[slot.pool], supplies)
-  prove supplies[slot.rank].free.items()[slot.turn] == at
-}
-
-pub proof fn holding_keeps_the_fit(
+proof fn holding_keeps_the_fit(
   before: Vacancies,
   after: Vacancies,
   sets: [List<Order>],
@@ -283,19 +237,10 @@ proof fn a_set_keeps_the_fit(
   claim after.fits(sets, size)
 
   last = sets.size - 1
-  prove every set in 0..last { pool_of(sets[..last], set) == pool_of(sets, set) } by {
-    pooling.later_sets_change_no_pool(sets, last, set)
-  }
+  prove every set in 0..last { pool_of(sets[..last], set) == pool_of(sets, set) }
 
   prove every rank in 0..size { ranks.count(it => it == rank) == 1 }
   prove is_even(after.slots, size)
-  prove every at, slot in after.slots { is_slot_of(slot.pool, slot.rank, at, sets, size) } by {
-    if at < before.slots.size {
-      prove is_slot_of(slot.pool, slot.rank, at, sets[..last], size)
-    } else {
-      prove at / size == last and at % size == at - before.slots.size
-    }
-  }
 }
 
 // A short order has a free slot in one of its pool's sets.
@@ -304,11 +249,7 @@ pub proof fn a_short_order_is_wanted(slots: [Slot], size: Int, at: Int) {
 
   claim any other in 0..slots.size { is_wanted(slots, other) }
 
-  Slot { pool, rank, .. } = slots[at]
   none_is_held_more(slots, size, at)
-  held_are_some(slots, pool, rank)
-  free = slots.find_where(it => it.pool == pool and it.rank == rank and not it.is_held) else return
-  prove is_wanted(slots, free)
 }
 
 proof fn none_is_held_more(slots: [Slot], size: Int, at: Int) {
@@ -319,7 +260,6 @@ proof fn none_is_held_more(slots: [Slot], size: Int, at: Int) {
     held_count(slots, pool, rank) <= slot_count(slots, pool, slots[at].rank)
   } by {
     held_are_some(slots, pool, rank)
-    prove 0 <= rank < size or held_count(slots, pool, rank) == 0
   }
 }
 
@@ -337,15 +277,7 @@ pub proof fn every_free_slot_is_wanted(slots: [Slot], size: Int, at: Int, free: 
 
   Slot { pool, rank, .. } = slots[at]
   held_are_some(slots, pool, slots[free].rank)
-  count_differs_at(
-    slots,
-    at,
-    slot => slot.pool == pool and slot.rank == rank,
-    slot => slot.pool == pool and slot.rank == rank and slot.is_held,
-  )
   prove held_count(slots, pool, rank) == slot_count(slots, pool, rank) - 1
-  prove slot_count(slots, pool, slots[free].rank) == slot_count(slots, pool, rank)
-  prove held_count(slots, pool, slots[free].rank) < slot_count(slots, pool, slots[free].rank)
 }
 
 pub spec fn is_copy(one: Vacancies, other: Vacancies) -> Bool {
@@ -366,28 +298,13 @@ pub proof fn sets_and_holders_decide(
   claim is_copy(one, other)
 
   pooling.sets_decide(one.first_sets, other.first_sets, sets)
-  prove every at, slot in one.slots {
-    slot.pool == other.slots[at].pool
-      and slot.rank == other.slots[at].rank
-      and slot.is_held == other.slots[at].is_held
-  } by {
-    prove is_slot_of(slot.pool, slot.rank, at, sets, size)
-    prove is_slot_of(other.slots[at].pool, other.slots[at].rank, at, sets, size)
-  }
 
   turns_follow(one.slots, other.slots, one.slots.size)
-  prove one.slots == other.slots
   prove every pool, supplies in one.pools { supplies == other.pools[pool] } by {
     prove one.shape()[pool] == other.shape()[pool]
     prove every rank, supply in supplies { supply == other.pools[pool][rank] } by {
       slots_decide_a_supply(supply, other.pools[pool][rank], one.slots, pool, rank)
     }
-  }
-
-  prove every pool, supplies in one.pools {
-    one.offers.items()[pool] == other.offers.items()[pool]
-  } by {
-    supplies_decide_an_offer(one.offers.items()[pool], other.offers.items()[pool], supplies)
   }
 
   min_list.items_decide(one.offers, other.offers)
@@ -403,10 +320,7 @@ proof fn turns_follow(one: [Slot], other: [Slot], size: Int) {
 
   claim one[..size] == other[..size]
 
-  if size > 0 {
-    turns_follow(one, other, size - 1)
-    prove one[size - 1] == other[size - 1]
-  }
+  if size > 0 { turns_follow(one, other, size - 1) }
 }
 
 proof fn slots_decide_a_supply(one: Supply, other: Supply, slots: [Slot], pool: Int, rank: Int) {
@@ -414,14 +328,5 @@ proof fn slots_decide_a_supply(one: Supply, other: Supply, slots: [Slot], pool: 
 
   claim one == other
 
-  prove one.free.items().size == other.free.items().size
-  prove every turn, item in one.free.items() { item == other.free.items()[turn] }
-
   min_list.items_decide(one.free, other.free)
-}
-
-proof fn supplies_decide_an_offer(one: Int, other: Int, supplies: [Supply]) {
-  require is_offer(one, supplies), is_offer(other, supplies), one <= blank, other <= blank
-
-  claim one == other
 }
