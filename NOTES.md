@@ -1,19 +1,7 @@
 # Notes
 
 ## Open questions
-- **Which completions "would restore balance"?** The spec doesn't say whether that means the
-  fewest that would do, or all that the opened sets still lack. A report gives both numbers, and
-  takes the first to mean the fewest that make whole sets. From four conditions up, fewer can do:
-  a report may ask for 13 where 1 would be enough. The true fewest would take an integer program.
-- **Should a newcomer get an order that the report needs?** They get the earliest free one. If all
-  of an earlier set dropped out, a study that's one completion from balance can move away from it
-  until that set is refilled. Handing out needed orders first would avoid that.
-- **Which names are the same condition?** Case is ignored, so "AA", "Aa" and "aa" can't be three
-  conditions. Invisible characters count, so "cola" with a byte-order mark or a zero-width space is
-  a second condition beside "cola", and a zero-width space alone isn't blank. A stricter rule would
-  refuse saved studies that load today.
-- **May a finished participant be excluded later,** say for failing an attention check? The spec
-  speaks only of dropouts, so a completion is final.
+None.
 
 ## Rules that must always hold
 1. In every completed set, each condition fills each position equally often.
@@ -24,15 +12,24 @@
 6. A report counts exactly the participants who finished. The completions that it asks for are of
    orders that are still unfinished, and do restore balance.
 7. A call that is refused changes nothing.
-8. A study that was saved loads again, unchanged.
+8. A study that was saved loads again, unchanged, and the same order comes next.
+9. When nobody is active and a report asks for k completions, the next k newcomers get exactly the
+   orders that it lists, so the study is balanced once they finish. That's so whether they enroll
+   together or one after another, and if one drops out and is replaced.
 
 ## Other rules
-- The earliest free order goes next: by set, then by place, whenever it was abandoned. So an
-  abandoned order also comes before one that nobody has had.
+- A short order that nobody has had goes before an abandoned one that isn't short.
+- Recruits needn't get the needed orders in the sequence in which the report lists them.
+- A set that was written into a saved study by hand can have an order twice. Its two copies count as
+  different orders, both for which are short and for `needed_orders`, so that rule 9 holds.
+- A report gives two numbers. The number to balance is the fewest completions that make whole sets,
+  and needn't be the true fewest: with four conditions it may be 13 where 1 would do.
+- A completion is final. Someone who finished can't be excluded later.
 - A set is opened when every order is held, without waiting for the holders to finish.
 - Ids are compared exactly, and any text is one. "ann" and "Ann" are two people.
 - Condition names that differ only in case, in surrounding space or in how an accent was typed count
-  as repeats. They're kept as they were written.
+  as repeats. They're kept as they were written. Invisible characters count, so "cola" with a
+  zero-width space is a second condition beside "cola", and a zero-width space alone isn't blank.
 - One condition is allowed, and its set has one order.
 - A study in which nobody has finished counts as balanced. What a dropout saw is never counted.
 - For `needed_orders`, sets that have the same orders are pooled, so AB from one set and BA from the

@@ -70,6 +70,14 @@ Finishing every opened set takes 1 more.
 Sets, places and positions count from 0, except in the printed report. A refused call fails with a
 `Problem`.
 
+**Condition names** are compared with case ignored, so "AA" and "Aa" are repeats. Invisible
+characters count, so "cola" with a byte-order mark or a zero-width space is another condition.
+
+**A newcomer** gets the earliest free place, by set and then by place, whose order is *short*. Sets
+that have the same orders are pooled, and an order is short if fewer people in its pool hold it than
+hold some other. Those who are active and those who finished both hold an order. If no order is
+short, the newcomer gets the earliest free place, and if no place is free, a set is opened.
+
 **Random numbers** come from you. `random_below(limit)` has to return a number that's at least 0 and
 below `limit`, and it's called only when a set is opened. Pass `limit => Random.below(limit)` for
 orders that nobody can predict, or `limit => rng.below(limit)`, with `var rng = random.new(seed)`,
@@ -83,11 +91,19 @@ numbered as you listed them. It says what's missing in two ways:
 
 - `completions_to_balance()` is 0 if the counts are balanced. Otherwise it's the fewest completions
   that would make whole sets of the finished orders, and `needed_orders` lists them. It takes just
-  those, since finishing some other order tips the counts again, and `enroll` may hand out another
-  first. With four conditions or more, parts of different sets can balance each other sooner. A
-  report notices that once it has happened, but doesn't foresee it.
-- `completions_to_finish` is how many orders of the opened sets are unfinished. That's the number to
-  recruit by: subtract `active`, enroll that many, and the study is balanced once everyone finishes.
+  those, since finishing some other order tips the counts again. It needn't be the true fewest: with
+  four conditions or more, parts of different sets can balance each other sooner. A report notices
+  that once it has happened, but doesn't foresee it.
+- `completions_to_finish` is how many orders of the opened sets are unfinished.
+
+**With nobody active, you can recruit by either number,** replacing anyone who drops out:
+
+- Enroll `completions_to_balance()` people, together or one after another, and they get exactly the
+  `needed_orders`. The study is balanced once they finish, though its sets may still have gaps.
+- Enroll `completions_to_finish` people, which is at least as many. Once they finish, the study is
+  balanced and every opened set is completed.
+
+While some are active, go by `completions_to_finish` less `active`.
 
 ## What's proved
 
@@ -100,8 +116,9 @@ For any number of conditions, any random numbers and any sequence of calls, as l
   been finished.
 - Nobody sees a condition twice: an order has each condition once, and an id can't enroll again.
   Any new id is accepted, if the random numbers are in range.
-- A newcomer gets the earliest order that nobody holds, by set and then by place. No set is opened,
-  and no order goes out for the first time, until every dropout's order has been reissued.
+- A newcomer gets the earliest free place whose order is short, or the earliest free place if no
+  order is short. A set is opened just when no place is free, so every dropout's order is reissued
+  first. A place that nobody has had waits for that too, unless its order is short.
 - Apart from dropouts, no two participants have the same place in a set. Enrolling, finishing or
   dropping out changes nobody else's order or status, and a refused call changes nothing.
   `participants()` lists everyone once, in the order that they enrolled.
@@ -123,7 +140,8 @@ For any number of conditions, any random numbers and any sequence of calls, as l
 **Saving**
 
 - Every study that `json.encode` saves is read back unchanged, with its participants in the same
-  sequence, by `json.decode_saved`, `json.decode` and `json.try_decode`.
+  sequence, by `json.decode_saved`, `json.decode` and `json.try_decode`. So loading never changes
+  which order goes next.
 - A study that loads has the sets and the participants that were read, and keeps the rules above.
 
 **Conditions**
@@ -148,11 +166,13 @@ The proofs take the claims of Stet's own libraries as given.
 
 **Only tested:**
 
+- That with nobody active, recruits get exactly the `needed_orders`. That's tried on drawn studies
+  of up to seven conditions, and for every choice of dropouts in small studies of two to four.
 - That `needed_orders` is the fewest that make whole sets, against a plain model with up to nine
   conditions. That no fewer completions would do at all is tested by a full search of four sets
   of 2 conditions, two of 3 and two of 4. It can be false in a larger study of 4 or more.
 - That each place in a set gets every order equally often: over every draw for 1 to 4 conditions,
   and over every shuffle of the conditions for 5 to 7.
 - The printed report, and which `Problem` a refused call gives.
-- Size: test/large.stet enrolls 100,000 people with 12 conditions, and reports, saves and loads, in
-  about a second.
+- Size: test/large.stet enrolls 100,000 people with 12 conditions, replaces a fifth of them, and
+  reports, saves and loads, in about a second.
