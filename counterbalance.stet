@@ -1,5 +1,5 @@
 // Gives participants randomized orders of conditions, so that position and the preceding condition
-// are both balanced, and refills the orders that dropouts leave behind.
+// are both balanced, and refills the orders that dropouts and exclusions leave behind.
 //
 //     var study = Study(["cola", "tonic", "water", "juice"])
 //     ann = study.enroll("ann", limit => Random.below(limit))
@@ -20,7 +20,7 @@ import ./pooling
 import ./pools
 import ./problem
 import ./report
-import ./roster { Entry, Roster }
+import ./roster { Entry, Roster, holds_a_place }
 import ./selection { all_orders, orders_where }
 import ./tally { Tally, is_tally_of }
 import ./vacancies { Vacancies, are_held_by }
@@ -31,8 +31,15 @@ pub type Problem = problem.Problem
 pub type Report = report.Report
 pub type Status = roster.Status
 
-// A participant's order is `study.sets[set][place]`.
-pub data Participant { id: Text, status: Status, set: Size, place: Size, order: Order }
+// A participant's order is `study.sets[set][place]`. `reason` is why they were excluded.
+pub data Participant {
+  id: Text,
+  status: Status,
+  set: Size,
+  place: Size,
+  order: Order,
+  reason: Text? = none,
+}
 
 pub type Study {
   pub readonly conditions: List<Text>,
@@ -129,20 +136,20 @@ pub fn Study.enroll<E>(edit self, id: Str, random_below: fn(Int) -> Int fails E)
   claim if succeeds { (old self).goes_next(result.set, result.place) }
   claim if succeeds { @sets.size == max(old @sets.size, result.set + 1) }
 
-  // A set is opened just when no place is free, and so only once every dropout has been replaced.
+  // A set is opened just when no place is free, and so only once every freed order is reissued.
   claim if succeeds { (@sets.size > old @sets.size) == (old self).is_full() }
-  claim if @sets.size > old @sets.size { (old self).has_replaced_every_dropout() }
+  claim if @sets.size > old @sets.size { (old self).has_reissued_every_freed_order() }
 
   // A place that nobody has had waits for that too, unless its order is short.
   claim if succeeds {
     (old self).has_handed_out(result.set, result.place)
-      or (old self).has_replaced_every_dropout()
+      or (old self).has_reissued_every_freed_order()
       or (old self).is_short(result.set, result.place)
   }
 
   if @roster.entries.has(id) { fail Problem.already_enrolled(id) }
   slot = @next_slot()
-  proof dropouts_come_first(self)
+  proof freed_orders_come_first(self)
   proof is_full_if_no_slot_is_free(self)
   if @needs_a_set() {
     @sets.push(order_set.draw(@conditions, random_below))
@@ -159,7 +166,7 @@ pub fn Study.enroll<E>(edit self, id: Str, random_below: fn(Int) -> Int fails E)
 pub fn Study.complete(edit self, id: Str) fails Problem {
   claim ends_only(old self, self, id, :completed, succeeds)
   claim if succeeds {
-    @participants() == with_status(old @participants(), id, :completed)
+    @participants() == with_status(old @participants(), id, :completed, none)
   }
 
   @roster.complete(id)
@@ -169,10 +176,22 @@ pub fn Study.complete(edit self, id: Str) fails Problem {
 pub fn Study.abandon(edit self, id: Str) fails Problem {
   claim ends_only(old self, self, id, :abandoned, succeeds)
   claim if succeeds {
-    @participants() == with_status(old @participants(), id, :abandoned)
+    @participants() == with_status(old @participants(), id, :abandoned, none)
   }
 
   @roster.abandon(id)
+  @vacancies.set_held(@roster.entries[id].slot, false)
+}
+
+// Discards the result of someone who finished, which frees their order as dropping out would have.
+// The reason can't be blank.
+pub fn Study.exclude(edit self, id: Str, reason: Str) fails Problem {
+  claim excludes_only(old self, self, id, reason, succeeds)
+  claim if succeeds {
+    @participants() == with_status(old @participants(), id, :excluded, reason)
+  }
+
+  @roster.exclude(id, reason)
   @vacancies.set_held(@roster.entries[id].slot, false)
 }
 
@@ -180,7 +199,7 @@ pub fn Study.participant(self, id: Str) -> Participant? {
   @describe(id, try @roster.entries.get(id))
 }
 
-// Everyone who ever enrolled, dropouts too, in the order that they did.
+// Everyone who ever enrolled, whatever became of them, in the order that they did.
 pub fn Study.participants(self) -> List<Participant> {
   claim every person in result { @participant(person.id) == person }
   claim every id: Text {
@@ -194,7 +213,8 @@ pub fn Study.participants(self) -> List<Participant> {
   @roster.entries.map((id, entry) => @describe(id, entry))
 }
 
-// Returns those who finished a set, by place, or none until each of its orders has been finished.
+// Returns those who finished a set, by place, or none until each of its orders has been finished
+// by someone who wasn't excluded.
 pub fn Study.completed_set(self, set: Int) -> List<Participant>? {
   // What they saw is balanced.
   claim if result is some(people) {
@@ -237,6 +257,7 @@ pub fn Study.report(self) -> Report {
 
   claim result.active == @participants().count(person => person.status == :active)
   claim result.abandoned == @participants().count(person => person.status == :abandoned)
+  claim result.excluded == @participants().count(person => person.status == :excluded)
 
   // Finishing every order that's unfinished restores balance.
   spec unfinished = unfinished_orders(@sets, @participants())
@@ -283,6 +304,7 @@ pub fn Study.report(self) -> Report {
     active: people.count(person => person.status == :active),
     completed: finished.size,
     abandoned: people.count(person => person.status == :abandoned),
+    excluded: people.count(person => person.status == :excluded),
     position_counts: counts.positions,
     neighbor_counts: counts.neighbors,
     is_balanced: counts.is_balanced,
@@ -320,7 +342,14 @@ fn Study.describe(self, id: Str, entry: Entry) -> Participant {
 
   set = entry.slot / @set_size()
   place = entry.slot % @set_size()
-  Participant { id, status: entry.status, set, place, order: @sets[set][place] }
+  Participant {
+    id,
+    status: entry.status,
+    set,
+    place,
+    order: @sets[set][place],
+    reason: entry.reason,
+  }
 }
 
 // There's at least one name, none is blank, and no two would be taken for the same.
@@ -355,11 +384,11 @@ pub spec fn Study.is_finished(self, set: Int) -> Bool {
   }
 }
 
-// Someone who is active or has finished has this order.
+// Someone who is active or completed has this order.
 pub spec fn Study.is_held(self, set: Int, place: Int) -> Bool {
   any id: Text {
     @participant(id) is some(person)
-      and person.status != :abandoned
+      and (person.status == :active or person.status == :completed)
       and person.set == set
       and person.place == place
   }
@@ -450,23 +479,33 @@ pub spec fn Study.is_earliest_free(self, set: Int, place: Int) -> Bool {
     }
 }
 
-// Each dropout's order is now with someone who is active or has finished.
-pub spec fn Study.has_replaced_every_dropout(self) -> Bool {
+// The order of each who dropped out or was excluded is now with someone who is active or completed.
+pub spec fn Study.has_reissued_every_freed_order(self) -> Bool {
   every id: Text {
-    if @participant(id) is some(dropout) and dropout.status == :abandoned {
+    if @participant(id) is some(person)
+        and (person.status == :abandoned or person.status == :excluded) {
       any other: Text {
         @participant(other) is some(holder)
-          and holder.status != :abandoned
-          and holder.set == dropout.set
-          and holder.place == dropout.place
+          and (holder.status == :active or holder.status == :completed)
+          and holder.set == person.set
+          and holder.place == person.place
       }
     }
   }
 }
 
 // The same people in the same sequence, with one's status changed.
-pub spec fn with_status(people: [Participant], id: Text, status: Status) -> [Participant] {
-  people.map(person => if person.id == id { Participant { ..person, status } } else { person })
+pub spec fn with_status(
+  people: [Participant],
+  id: Text,
+  status: Status,
+  reason: Text?,
+) -> [Participant] {
+  people.map(person => if person.id == id {
+    Participant { ..person, status, reason }
+  } else {
+    person
+  })
 }
 
 // An active participant gets the status, and nothing else changes. For anyone else, the call is
@@ -479,14 +518,35 @@ pub spec fn ends_only(
   succeeded: Bool,
 ) -> Bool {
   if before.participant(id) is some(person) and person.status == :active {
-    succeeded
-      and after.conditions == before.conditions
-      and after.sets == before.sets
-      and after.participant(id) == Participant { ..person, status }
-      and every other: Text {
-        other == id or after.participant(other) == before.participant(other)
-      }
+    succeeded and changes_only(before, after, Participant { ..person, status })
   } else {
     not succeeded and identical(after, before)
   }
+}
+
+// Someone who finished is excluded, with the reason as it was written, and nothing else changes.
+// For anyone else, or a blank reason, the call is refused and changes nothing.
+pub spec fn excludes_only(
+  before: Study,
+  after: Study,
+  id: Text,
+  reason: Text,
+  succeeded: Bool,
+) -> Bool {
+  if before.participant(id) is some(person)
+      and person.status == :completed
+      and not roster.is_blank(reason) {
+    succeeded and changes_only(before, after, Participant { ..person, status: :excluded, reason })
+  } else {
+    not succeeded and identical(after, before)
+  }
+}
+
+pub spec fn changes_only(before: Study, after: Study, person: Participant) -> Bool {
+  after.conditions == before.conditions
+    and after.sets == before.sets
+    and after.participant(person.id) == person
+    and every other: Text {
+      other == person.id or after.participant(other) == before.participant(other)
+    }
 }

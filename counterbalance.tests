@@ -34,13 +34,17 @@ test "an abandoned order is reissued, as often as it takes, before a set is open
   expect study.sets.size == 1
 }
 
-test "nobody enrolls twice, even after dropping out" {
+test "nobody enrolls twice, even after dropping out or being excluded" {
   var study = Study(drinks)
   _ = study.enroll("ann", unshuffled)
   match each(Status.all) {
     :active => {}
     :completed => study.complete("ann")
     :abandoned => study.abandon("ann")
+    :excluded => {
+      study.complete("ann")
+      study.exclude("ann", "had a cold")
+    }
   }
 
   expect study.enroll("ann", unshuffled) fails Problem.already_enrolled("ann")

@@ -8,6 +8,9 @@ pub type Problem =
   | not_enrolled(id: Text)
   | already_completed(id: Text)
   | already_abandoned(id: Text)
+  | already_excluded(id: Text)
+  | still_active(id: Text)
+  | blank_reason
 
 pub Problem is Shown {
   fn text(self) -> Text {
@@ -21,6 +24,9 @@ pub Problem is Shown {
       :not_enrolled(id) => "participant {id} hasn't enrolled"
       :already_completed(id) => "participant {id} has already finished"
       :already_abandoned(id) => "participant {id} has already dropped out"
+      :already_excluded(id) => "participant {id} has already been excluded"
+      :still_active(id) => "participant {id} hasn't finished"
+      :blank_reason => "an exclusion needs a reason"
     }
   }
 }

@@ -9,4 +9,7 @@ test message {
   :not_enrolled("ann")        => "participant ann hasn't enrolled"
   :already_completed("ann")   => "participant ann has already finished"
   :already_abandoned("ann")   => "participant ann has already dropped out"
+  :already_excluded("ann")    => "participant ann has already been excluded"
+  :still_active("ann")        => "participant ann hasn't finished"
+  :blank_reason               => "an exclusion needs a reason"
 }

@@ -3,12 +3,14 @@
 import json
 import ./counterbalance { Participant, Study, with_status }
 
-// Nobody who is active or has finished shares their place in a set with anyone but a dropout.
+// Of those who have the same place in a set, all but one have dropped out or been excluded.
 pub proof fn an_order_has_one_holder(study: Study, id: Text, other_id: Text) {
   claim if study.participant(id) is some(one) and study.participant(other_id) is some(other) {
     id == other_id
       or one.status == :abandoned
+      or one.status == :excluded
       or other.status == :abandoned
+      or other.status == :excluded
       or one.set != other.set
       or one.place != other.place
   }
@@ -69,7 +71,8 @@ pub fn a_completion_counts_down(edit study: Study, id: Str) -> Bool {
 }
 
 proof fn one_more_has_finished(before: [Participant], after: [Participant], id: Text) {
-  require before.all_distinct(person => person.id), after == with_status(before, id, :completed)
+  require before.all_distinct(person => person.id),
+    after == with_status(before, id, :completed, none)
   require any person in before { person.id == id and person.status == :active }
 
   claim after.count(person => person.status == :active)
@@ -78,7 +81,8 @@ proof fn one_more_has_finished(before: [Participant], after: [Participant], id: 
     == before.count(person => person.status == :completed) + 1
 
   if before.find_where(person => person.id == id) is some(at) {
-    prove after == before.with_item_at(at, Participant { ..before[at], status: :completed })
+    prove after
+      == before.with_item_at(at, Participant { ..before[at], status: :completed, reason: none })
   }
 }
 

@@ -5,12 +5,13 @@ import unicode
 import ./balance { Order }
 
 // In the tables, a condition's number is its index in `conditions`, and only participants who
-// finished are counted.
+// finished and weren't excluded are counted.
 pub data Report {
   conditions: List<Text>,
   active: Size,
   completed: Size,
   abandoned: Size,
+  excluded: Size = 0,
   // `position_counts[c][p]` is how many had condition c in position p.
   position_counts: List<List<Int>>,
   // `neighbor_counts[a][b]` is how many had condition b directly after condition a.
@@ -33,8 +34,9 @@ pub fn Report.completions_to_balance(self) -> Size { @needed_orders.size }
 pub Report is Shown {
   fn text(self) -> Text {
     positions = List.filled_by(@conditions.size, position => "{position + 1}")
+    exclusions = if @excluded > 0 { ", {@excluded} excluded" } else { "" }
     [
-      "{@completed} completed, {@active} active, {@abandoned} abandoned",
+      "{@completed} completed, {@active} active, {@abandoned} abandoned{exclusions}",
       count_table("Position", positions, @conditions, @position_counts),
       count_table("Followed by", @conditions, @conditions, @neighbor_counts),
       verdict(self),

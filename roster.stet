@@ -1,32 +1,42 @@
 // Who holds which order. A slot is an order's number, counting from 0 through all of a study's
-// sets. Slots go out for the first time in sequence, and again whenever they've been abandoned.
+// sets. Slots go out for the first time in sequence, and again whenever they've been freed.
 
 part proofs/roster
 
+import unicode
 import ./problem { Problem }
 
-pub type Status = active | completed | abandoned
+pub type Status = active | completed | abandoned | excluded
 
-pub data Entry { slot: Size, status: Status }
+// Whether someone with this status still has their place. A dropout or an exclusion frees it.
+pub table holds_a_place(status: Status) -> Bool {
+  :active or :completed   => true
+  :abandoned or :excluded => false
+}
+
+// `reason` is why they were excluded.
+pub data Entry { slot: Size, status: Status, reason: Text? = none }
 
 pub type Roster {
-  // Everyone who ever enrolled, by id. Dropouts stay, so that they can't enroll again.
+  // Everyone who ever enrolled, by id. Nobody is removed, so that they can't enroll again.
   pub readonly entries: Map<Text, Entry>,
-  // For each slot that has been handed out, who has it now. It's none while the slot is abandoned.
+  // For each slot that has been handed out, who has it now. It's none while the slot is free.
   pub readonly holders: List<Text?>,
   pub readonly first_free: Size,
 }
-  // Everyone but a dropout holds their slot, so no two of them have the same one.
+  // Those who are active or completed hold their slots, so no two of them have the same one.
   claim every id, entry in @entries {
-    entry.slot < @holders.size and (entry.status == :abandoned or @holders[entry.slot] == id)
+    entry.slot < @holders.size and (not holds_a_place(entry.status) or @holders[entry.slot] == id)
   }
 
   // Nobody else holds a slot.
   claim every slot, holder in @holders {
     if holder is some(id) {
-      @entries.get(id) is some(entry) and entry.slot == slot and entry.status != :abandoned
+      @entries.get(id) is some(entry) and entry.slot == slot and holds_a_place(entry.status)
     }
   }
+
+  claim every _, entry in @entries { has_fitting_reason(entry) }
 
   // The entries tell how the roster came about, which is what lets `restore` rebuild it.
   claim is_history(@entries.entry_list().map(item => item.value))
@@ -42,17 +52,20 @@ pub type Roster {
 
 pub fn Roster.new() -> Roster { Roster { entries: Map(), holders: [], first_free: 0 } }
 
-// Rebuilds a roster from its entries. Returns none if someone is listed twice, or has a slot that
-// was already taken or was reached by skipping another.
+// Rebuilds a roster from its entries. Returns none if someone is listed twice, has a slot that
+// was already taken or was reached by skipping another, or has a reason that doesn't fit.
 pub fn Roster.restore(people: [(Text, Entry)]) -> Roster? {
   claim (result is not none)
-    == (people.all_distinct(person => person.0) and is_history(people.map(person => person.1)))
+    == (people.all_distinct(person => person.0)
+      and is_history(people.map(person => person.1))
+      and every person in people { has_fitting_reason(person.1) })
   claim if result is some(restored) { lists(people, restored.entries) }
 
   var entries = Map<Text, Entry>(), holders = List<Text?>()
   for done, (id, entry) in people {
     invariant lists(people[..done], entries)
     invariant is_history(people[..done].map(person => person.1))
+    invariant every person in people[..done] { has_fitting_reason(person.1) }
     invariant holders.size <= done
     invariant every slot in 0..holders.size {
       any at in 0..done { people[at].1.slot == slot }
@@ -60,19 +73,19 @@ pub fn Roster.restore(people: [(Text, Entry)]) -> Roster? {
 
     invariant every at in 0..done {
       people[at].1.slot < holders.size
-        and (people[at].1.status == :abandoned or holders[people[at].1.slot] == people[at].0)
+        and (not holds_a_place(people[at].1.status) or holders[people[at].1.slot] == people[at].0)
     }
 
     invariant every slot, holder in holders {
       if holder is some(held_by) {
-        entries.get(held_by) is some(held) and held.slot == slot and held.status != :abandoned
+        entries.get(held_by) is some(held) and held.slot == slot and holds_a_place(held.status)
       }
     }
 
-    if entries.has(id) or entry.slot > holders.size { return none }
+    if entries.has(id) or entry.slot > holders.size or not has_fitting_reason(entry) { return none }
     if entry.slot == holders.size { holders.push(none) }
     if holders[entry.slot] is not none { return none }
-    if entry.status != :abandoned { holders[entry.slot] = id }
+    if holds_a_place(entry.status) { holders[entry.slot] = id }
     entries[id] = entry
   }
 
@@ -83,7 +96,7 @@ pub fn Roster.restore(people: [(Text, Entry)]) -> Roster? {
   }
 }
 
-// Gives someone new a slot that was abandoned, or the first that nobody has had.
+// Gives someone new a slot that was freed, or the first that nobody has had.
 pub fn Roster.enroll(edit self, id: Str, slot: Size) {
   proved require not @entries.has(id)
   proved require slot == @holders.size or (slot < @holders.size and @holders[slot] is none)
@@ -105,16 +118,41 @@ pub fn Roster.enroll(edit self, id: Str, slot: Size) {
 pub fn Roster.complete(edit self, id: Str) fails Problem {
   claim ends_if_active(old self, self, id, :completed, succeeds)
 
-  @entries[id] = Entry { slot: @active_slot(id), status: :completed }
+  @entries[id] = Entry { slot: @slot_if(id, :active), status: :completed }
 }
 
 pub fn Roster.abandon(edit self, id: Str) fails Problem {
   claim ends_if_active(old self, self, id, :abandoned, succeeds)
 
-  slot = @active_slot(id)
-  @entries[id] = Entry { slot, status: :abandoned }
-  @holders[slot] = none
-  @first_free = min(@first_free, slot)
+  @release(id, Entry { slot: @slot_if(id, :active), status: :abandoned })
+}
+
+pub fn Roster.exclude(edit self, id: Str, reason: Str) fails Problem {
+  claim if (old self).entries.get(id) is some(entry)
+      and entry.status == :completed
+      and not is_blank(reason) {
+    succeeds and changes_only(old self, self, id, Entry { ..entry, status: :excluded, reason })
+  } else {
+    fails and identical(self, old self)
+  }
+
+  slot = @slot_if(id, :completed)
+  if is_blank(reason) { fail :blank_reason }
+  @release(id, Entry { slot, status: :excluded, reason })
+}
+
+// Gives a holder their last entry, and frees their slot.
+fn Roster.release(edit self, id: Str, take entry: Entry) {
+  proved require @entries.get(id) is some(held)
+    and holds_a_place(held.status)
+    and held.slot == entry.slot
+  proved require not holds_a_place(entry.status), has_fitting_reason(entry)
+
+  claim changes_only(old self, self, id, old entry)
+
+  @holders[entry.slot] = none
+  @first_free = min(@first_free, entry.slot)
+  @entries[id] = entry
 }
 
 // Returns who finished this slot's order, if anyone has.
@@ -125,14 +163,26 @@ pub fn Roster.finisher(self, slot: Int) -> Str? {
   if @entries[id].status == :completed { id } else { none }
 }
 
-fn Roster.active_slot(self, id: Str) -> Size fails Problem {
+// Returns someone's slot if they have this status, and otherwise fails with the one that they have.
+fn Roster.slot_if(self, id: Str, status: Status) -> Size fails Problem {
   entry = @entries.get(id) else fail :not_enrolled(id)
+  if entry.status == status { return entry.slot }
   match entry.status {
-    :active => entry.slot
+    :active => fail :still_active(id)
     :completed => fail :already_completed(id)
     :abandoned => fail :already_abandoned(id)
+    :excluded => fail :already_excluded(id)
   }
 }
+
+// Those who were excluded have a reason that isn't blank, and nobody else has one.
+fn has_fitting_reason(entry: Entry) -> Bool {
+  reason = entry.reason else return entry.status != :excluded
+  entry.status == :excluded and not is_blank(reason)
+}
+
+// A reason is blank just when a condition's name would be.
+pub fn is_blank(reason: Str) -> Bool { unicode.name_key(reason).is_empty() }
 
 pub spec fn Roster.is_finished(self, slot: Int) -> Bool {
   0 <= slot < @holders.size
@@ -142,12 +192,12 @@ pub spec fn Roster.is_finished(self, slot: Int) -> Bool {
 }
 
 // In the order that people enrolled, no slot is skipped, and one is handed out again only if those
-// who had it before have dropped out.
+// who had it before have dropped out or been excluded.
 pub spec fn is_history(entries: [Entry]) -> Bool {
   every later, entry in entries {
     (entry.slot == 0 or any earlier in 0..later { entries[earlier].slot + 1 == entry.slot })
       and every earlier in 0..later {
-        entries[earlier].slot != entry.slot or entries[earlier].status == :abandoned
+        entries[earlier].slot != entry.slot or not holds_a_place(entries[earlier].status)
       }
   }
 }
@@ -157,6 +207,13 @@ pub spec fn lists(people: [(Text, Entry)], entries: Map<Text, Entry>) -> Bool {
   people.size == entries.size and every at, item in entries.entry_list() {
     people[at].0 == item.key and people[at].1 == item.value
   }
+}
+
+// Someone gets this entry in place of the one that they had.
+pub spec fn changes_only(before: Roster, after: Roster, id: Text, entry: Entry) -> Bool {
+  after.entries.get(id) == entry
+    and others_are_unchanged(before, after, id)
+    and after.holders.size == before.holders.size
 }
 
 pub spec fn others_are_unchanged(before: Roster, after: Roster, id: Text) -> Bool {
@@ -175,10 +232,7 @@ pub spec fn ends_if_active(
   succeeded: Bool,
 ) -> Bool {
   if before.entries.get(id) is some(entry) and entry.status == :active {
-    succeeded
-      and after.entries.get(id) == Entry { ..entry, status }
-      and others_are_unchanged(before, after, id)
-      and after.holders.size == before.holders.size
+    succeeded and changes_only(before, after, id, Entry { ..entry, status })
   } else {
     not succeeded and identical(after, before)
   }

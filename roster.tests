@@ -25,7 +25,7 @@ test "a dropout can neither finish nor free the slot of their replacement" {
   expect roster.holders == ["bo"]
 }
 
-test "a completion is final" {
+test "someone who finished can neither finish again nor drop out" {
   var roster = roster_of(["ann"])
   roster.complete("ann")
   expect roster.complete("ann") fails :already_completed("ann")

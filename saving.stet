@@ -9,7 +9,7 @@ pub data SavedStudy {
   participants: List<SavedParticipant>,
 }
 
-pub data SavedParticipant { id: Text, status: Status, set: Size, place: Size }
+pub data SavedParticipant { id: Text, status: Status, set: Size, place: Size, reason: Text? = none }
 
 pub Study is Json { is_saved = true }
 
@@ -22,6 +22,7 @@ pub Study is StandIn {
       status: person.status,
       set: person.set,
       place: person.place,
+      reason: person.reason,
     })
 
     SavedStudy { conditions: @conditions, sets: @sets, participants }
@@ -51,7 +52,11 @@ pub Study is StandIn {
       participants.map(
         person => (
           person.id,
-          Entry { slot: person.set * size + person.place, status: person.status },
+          Entry {
+            slot: person.set * size + person.place,
+            status: person.status,
+            reason: person.reason,
+          },
         )
       )
     )
@@ -105,6 +110,7 @@ pub spec fn is_saved_form(saved: SavedStudy, study: Study) -> Bool {
       person = saved.participants[at]
       person.id == item.key
         and person.status == item.value.status
+        and person.reason == item.value.reason
         and person.place < size
         and person.set * size + person.place == item.value.slot
     }

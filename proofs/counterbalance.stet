@@ -19,13 +19,13 @@ proof fn first_free_is_earliest(study: Study) {
   slot_is_held(study, set, place)
 }
 
-// The first free slot is one that was abandoned, unless there's none.
-proof fn dropouts_come_first(study: Study) {
+// The first free slot is one that was freed, unless there's none.
+proof fn freed_orders_come_first(study: Study) {
   slot = study.roster.first_free
   claim if slot < study.roster.holders.size {
     study.has_handed_out(slot / study.set_size(), slot % study.set_size())
   } else {
-    study.has_replaced_every_dropout()
+    study.has_reissued_every_freed_order()
   }
 
   if slot < study.roster.holders.size {
@@ -41,10 +41,10 @@ proof fn dropouts_come_first(study: Study) {
   prove every id, entry in study.roster.entries {
     study.roster.holders[entry.slot] is some(other)
       and study.participant(other) is some(holder)
-      and study.participant(id) is some(dropout)
-      and holder.status != :abandoned
-      and holder.set == dropout.set
-      and holder.place == dropout.place
+      and study.participant(id) is some(person)
+      and holds_a_place(holder.status)
+      and holder.set == person.set
+      and holder.place == person.place
   }
 }
 
@@ -188,9 +188,11 @@ proof fn count_holders(study: Study, people: [Participant]) {
   claim held <= total and (held == total) == study.is_full()
 
   is_full_if_no_slot_is_free(study)
-  ids = people.filter(person => person.status != :abandoned).map(person => person.id)
+  ids = people.filter(person => holds_a_place(person.status)).map(person => person.id)
 
-  prove every id, entry in study.roster.entries { entry.status == :abandoned or ids.has(id) } by {
+  prove every id, entry in study.roster.entries {
+    not holds_a_place(entry.status) or ids.has(id)
+  } by {
     prove study.participant(id) is some(person)
       and people.has(person)
       and person.id == id

@@ -4,10 +4,10 @@ part of roster
 pub proof fn count_holders(roster: Roster, ids: [Text], slots: Int) {
   require roster.holders.size <= slots, ids.all_distinct(id => id)
   require every id in ids {
-    roster.entries.get(id) is some(entry) and entry.status != :abandoned
+    roster.entries.get(id) is some(entry) and holds_a_place(entry.status)
   }
 
-  require every id, entry in roster.entries { entry.status == :abandoned or ids.has(id) }
+  require every id, entry in roster.entries { not holds_a_place(entry.status) or ids.has(id) }
 
   claim ids.size <= slots and (ids.size == slots) == (roster.first_free == slots)
 
