@@ -85,8 +85,8 @@ fn check_report(study: Study, people: [Participant]) {
   report = study.report()
   check_verdict(report)
   seen = finished(people)
-  expect [report.active, report.completed, report.abandoned]
-    == [Status.active, Status.completed, Status.abandoned].map(
+  expect [report.active, report.completed, report.abandoned, report.excluded]
+    == [Status.active, Status.completed, Status.abandoned, Status.excluded].map(
       status => people.count(person => person.status == status)
     )
   expect report.position_counts == positions(seen, study.conditions)
@@ -114,7 +114,13 @@ type ConditionCount = Int where 1 <= it <= 9
 type Crowd = Int where 1 <= it <= 5
 
 // A number picks one of those who have enrolled, counting back from the latest.
-type Step = enroll(Crowd) | complete(u8) | abandon(u8) | enroll_again(u8) | complete_all
+type Step =
+  | enroll(Crowd)
+  | complete(u8)
+  | abandon(u8)
+  | exclude(u8)
+  | enroll_again(u8)
+  | complete_all
 
 fn picked(people: [Participant], pick: u8) -> Int? {
   if people.is_empty() { none } else { people.size - 1 - Int(pick) % people.size }
@@ -124,7 +130,8 @@ fn picked(people: [Participant], pick: u8) -> Int? {
 fn is_short(study: Study, people: [Participant], set: Int, place: Int) -> Bool {
   pool = study.sets[set].sorted()
   held = people
-    .filter(person => person.status != :abandoned and study.sets[person.set].sorted() == pool)
+    .filter(person => person.status is :active | :completed)
+    .filter(person => study.sets[person.set].sorted() == pool)
     .map(person => person.order)
   holders = held.count(order => order == study.sets[set][place])
   pool.any(other => holders < held.count(order => order == other))
@@ -157,6 +164,14 @@ fn end(edit study: Study, edit person: Participant, status: Status) {
   if not is_refused { person.status = status }
 }
 
+fn exclude(edit study: Study, edit person: Participant) {
+  reason = " {person.id} had a cold"
+  var is_refused = false
+  study.exclude(person.id, reason) catch _ { is_refused = true }
+  expect is_refused == (person.status != :completed)
+  if not is_refused { person = Participant { ..person, status: :excluded, reason } }
+}
+
 test "a study agrees with a plain list of people" (
   count: ConditionCount,
   seed: u8,
@@ -172,6 +187,7 @@ test "a study agrees with a plain list of people" (
       :abandon(pick) => if picked(people, pick) is some(at) {
         end(edit study, edit people[at], :abandoned)
       }
+      :exclude(pick) => if picked(people, pick) is some(at) { exclude(edit study, edit people[at]) }
       :enroll_again(pick) => if picked(people, pick) is some(at) {
         expect study.enroll(people[at].id, limit => rng.below(limit)) fails :already_enrolled(_)
       }
@@ -195,10 +211,11 @@ test "a study agrees with a plain list of people" (
   }
 }
 
-test "newcomers get the model's places, after any share of a larger study drops out" (
+test "newcomers get the model's places, after any share of a larger study drops out or is excluded" (
   count: ConditionCount,
   seed: u8,
   dropout_chances: [u8; 3],
+  exclusion_chance: u8,
 ) {
   var study = Study(names(count)), people = List<Participant>(), rng = random.new(seed)
   for chance in dropout_chances {
@@ -206,11 +223,13 @@ test "newcomers get the model's places, after any share of a larger study drops 
     for edit person in people {
       if rng.below(256) < chance { end(edit study, edit person, :abandoned) }
       if rng.below(3) == 0 { end(edit study, edit person, :completed) }
+      if rng.below(256) < exclusion_chance { exclude(edit study, edit person) }
     }
 
     if rng.below(2) == 0 { study = json.decode_saved<Study>(json.encode(study)) }
   }
 
+  check_report(study, people)
   for _ in 0..20 { enroll(edit study, edit people, edit rng) }
 }
 

@@ -119,7 +119,7 @@ type Crowd = Int where 1 <= it <= 30
 data Wave { crowd: Crowd, dropout_chance: u8 }
 
 // A number picks one of the recruits who are active.
-type Event = arrive | finish(u8) | drop_out(u8)
+type Event = arrive | finish(u8) | drop_out(u8) | fail_a_check(u8)
 
 // Recruits for the orders that the report lists. After these events, the rest enroll together.
 fn recruit_by_report(edit study: Study, events: [Event]) {
@@ -134,6 +134,12 @@ fn recruit_by_report(edit study: Study, events: [Event]) {
         dropout = study.participant(active.remove(Int(pick) % active.size)) else panic("enrolled")
         study.abandon(dropout.id)
         wanted.push(dropout.order)
+      }
+      :fail_a_check(pick) => if not active.is_empty() {
+        person = study.participant(active.remove(Int(pick) % active.size)) else panic("enrolled")
+        study.complete(person.id)
+        study.exclude(person.id, "failed attention check")
+        wanted.push(person.order)
       }
     }
   }
@@ -155,6 +161,7 @@ test "recruits get just the orders that a report lists, however they come and go
   count: ConditionCount,
   seed: u8,
   waves: [Wave; 3],
+  exclusion_chance: u8,
   events: List<Event>,
 ) {
   var study = Study(List.filled_by(count, number => "c{number}")), rng = random.new(seed)
@@ -163,6 +170,12 @@ test "recruits get just the orders that a report lists, however they come and go
     for at in 0..wave.crowd {
       id = "{number}.{at}"
       if rng.below(256) < wave.dropout_chance { study.abandon(id) } else { study.complete(id) }
+    }
+
+    for person in study.participants() {
+      if person.status == :completed and rng.below(256) < exclusion_chance {
+        study.exclude(person.id, "had a cold")
+      }
     }
   }
 
