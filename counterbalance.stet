@@ -10,7 +10,8 @@ pub module
 
 must only panic explicitly
 
-part saving, proofs/counterbalance, proofs/next_slot
+part group, plan, saving
+part proofs/counterbalance, proofs/next_slot
 
 import json { Json }
 import unicode

@@ -11,6 +11,11 @@ pub type Problem =
   | already_excluded(id: Text)
   | still_active(id: Text)
   | blank_reason
+  | no_groups
+  | blank_group
+  | repeated_group(name: Text)
+  | bad_quota(quota: Int, set_size: Int)
+  | quota_too_low(quota: Int, opened_sets: Int)
 
 pub Problem is Shown {
   fn text(self) -> Text {
@@ -27,6 +32,13 @@ pub Problem is Shown {
       :already_excluded(id) => "participant {id} has already been excluded"
       :still_active(id) => "participant {id} hasn't finished"
       :blank_reason => "an exclusion needs a reason"
+      :no_groups => "a plan needs at least one group"
+      :blank_group => "a group needs a name"
+      :repeated_group(name) => "group {name} is listed twice"
+      :bad_quota(quota, set_size) =>
+        "a quota has to be a positive multiple of {set_size}, up to a billion, but was {quota}"
+      :quota_too_low(quota, opened_sets) =>
+        "a quota of {quota} doesn't cover the {opened_sets} sets that have been opened"
     }
   }
 }

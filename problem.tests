@@ -12,4 +12,9 @@ test message {
   :already_excluded("ann")    => "participant ann has already been excluded"
   :still_active("ann")        => "participant ann hasn't finished"
   :blank_reason               => "an exclusion needs a reason"
+  :no_groups                  => "a plan needs at least one group"
+  :blank_group                => "a group needs a name"
+  :repeated_group("north")    => "group north is listed twice"
+  :bad_quota(8, 6)            => "a quota has to be a positive multiple of 6, up to a billion, but was 8"
+  :quota_too_low(4, 3)        => "a quota of 4 doesn't cover the 3 sets that have been opened"
 }

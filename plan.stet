@@ -1,0 +1,107 @@
+// A plan recruits for several groups, each of which is balanced by itself and stops at its quota.
+
+part of counterbalance
+
+pub type Plan {
+  pub readonly conditions: List<Text>,
+  // In the order that they were added. A group's number is its index here.
+  pub readonly groups: List<Group>,
+  // Each group's number, by the key of its name, so that a repeat is found without a search.
+  numbers: Map<Text, Size>,
+}
+  claim @groups.size > 0 and every group in @groups { group.study.conditions == @conditions }
+  claim indexes_names(@numbers, @groups.map(group => group.name))
+
+// Starts a plan with nobody in it. Each group is a name and a quota.
+pub fn Plan.new(conditions: [Text], groups: [(Text, Int)]) -> Plan fails Problem {
+  claim succeeds
+    == (are_good_names(conditions)
+      and are_good_names(groups.map(group => group.0))
+      and every group in groups {
+        is_allowed_quota(group.1, williams.set_size(conditions.size))
+      })
+
+  claim if succeeds {
+    result.conditions == conditions and result.groups.size == groups.size
+  }
+
+  claim if succeeds {
+    every number, group in result.groups { is_new_group(group, groups[number].0, groups[number].1) }
+  }
+
+  study = Study(conditions)
+  (first_name, first_quota) = groups.first() else fail :no_groups
+  key = group_key(first_name)
+  first = Group { name: first_name, quota: checked_quota(first_quota, study), study }
+  var plan = Plan { conditions, groups: [first], numbers: Map.of_pairs([(key, 0)]) }
+  for (name, quota) in groups[1..] { plan.add_group(name, quota) }
+  plan
+}
+
+// Adds a group with nobody in it. Names are checked as those of conditions are.
+pub fn Plan.add_group(edit self, name: Str, quota: Int) fails Problem {
+  claim succeeds == (is_new_name(name, old @groups) and is_allowed_quota(quota, @set_size()))
+  claim if fails { identical(self, old self) }
+  claim if succeeds {
+    @conditions == old @conditions
+      and @groups.last() is some(added)
+      and is_new_group(added, name, quota)
+      and identical(@groups, old @groups + [added])
+  }
+
+  key = group_key(name)
+  if @numbers.has(key) { fail :repeated_group(name) }
+  study = Study(@conditions)
+  @groups.push(Group { name, quota: checked_quota(quota, study), study })
+  @numbers[key] = @groups.size - 1
+}
+
+// Every quota is a multiple of this.
+pub fn Plan.set_size(self) -> Int {
+  claim every group in @groups { group.study.set_size() == result }
+
+  williams.set_size(@conditions.size)
+}
+
+// Finds a group by its name, exactly as that was written.
+pub fn Plan.group(self, name: Str) -> read Group? {
+  from self
+
+  claim if result is some(found) { found.name == name }
+  claim every group in @groups { group.name != name or identical(result, group) }
+  claim result is none or any group in @groups { group.name == name }
+
+  @groups[try @number_of(name)]
+}
+
+fn Plan.number_of(self, name: Str) -> Size? {
+  claim if result is some(number) { number < @groups.size }
+  claim every number, group in @groups { (group.name == name) == (result == number) }
+
+  number = try @numbers.get(unicode.name_key(name))
+  if @groups[number].name == name { number } else { none }
+}
+
+fn group_key(name: Str) -> Text fails Problem {
+  key = unicode.name_key(name)
+  if key.is_empty() { fail :blank_group }
+  key
+}
+
+// The name isn't blank, and wouldn't be taken for that of one of these groups.
+pub spec fn is_new_name(name: Text, groups: [Group]) -> Bool {
+  not unicode.name_key(name).is_empty()
+    and every group in groups { unicode.name_key(group.name) != unicode.name_key(name) }
+}
+
+pub spec fn is_new_group(group: Group, name: Text, quota: Int) -> Bool {
+  group.name == name and group.quota == quota and group.study.sets.is_empty()
+}
+
+spec fn indexes_names(numbers: Map<Text, Size>, names: [Text]) -> Bool {
+  numbers.size == names.size and every number, entry in numbers.entry_list() {
+    entry.key == unicode.name_key(names[number])
+      and entry.value == number
+      and not entry.key.is_empty()
+  }
+}
