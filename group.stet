@@ -6,6 +6,9 @@ pub const max_quota = 1_000_000_000
 
 pub type Quota = Int where 1 <= it <= max_quota
 
+// A group that's waiting is full, but will have a place if someone drops out.
+pub type GroupState = open | waiting | done
+
 pub type Group {
   pub readonly name: Text,
   // How many usable results are wanted.
@@ -14,6 +17,35 @@ pub type Group {
   pub readonly study: Study,
 }
   claim is_good_quota(@quota, @study)
+
+// The quota, less those who are active or completed.
+pub fn Group.to_recruit(self) -> Size {
+  spec people = @study.participants()
+  claim result
+    == @quota
+      - people.count(person => person.status == :active)
+      - people.count(person => person.status == :completed)
+
+  @quota - @study.roster.active - @study.roster.completed
+}
+
+pub fn Group.state(self) -> GroupState {
+  claim (result == :open) == (@to_recruit() > 0)
+  claim (result == :done)
+    == (@study.participants().count(person => person.status == :completed) == @quota)
+
+  if @to_recruit() > 0 { return :open }
+  if @study.roster.completed == @quota { :done } else { :waiting }
+}
+
+fn Group.enroll<E>(edit self, id: Str, random_below: fn(Int) -> Int fails E) -> Participant
+    fails Problem | E {
+  match @state() {
+    :open => @study.enroll(id, random_below)
+    :waiting => fail Problem.group_is_waiting(@name)
+    :done => fail Problem.group_is_done(@name)
+  }
+}
 
 fn checked_quota(quota: Int, study: Study) -> Quota fails Problem {
   claim succeeds == is_good_quota(quota, study)

@@ -2,15 +2,28 @@
 
 part of counterbalance
 
+pub data Member { group: Text, participant: Participant }
+
 pub type Plan {
   pub readonly conditions: List<Text>,
   // In the order that they were added. A group's number is its index here.
   pub readonly groups: List<Group>,
   // Each group's number, by the key of its name, so that a repeat is found without a search.
   numbers: Map<Text, Size>,
+  // The number of each person's group, by id, in the order that they enrolled.
+  enrolled: Map<Text, Size>,
 }
   claim @groups.size > 0 and every group in @groups { group.study.conditions == @conditions }
   claim indexes_names(@numbers, @groups.map(group => group.name))
+
+  // Each person is in just one group.
+  claim every id, number in @enrolled {
+    number < @groups.size and @groups[number].study.roster.entries.has(id)
+  }
+
+  claim every number, group in @groups {
+    every id, _ in group.study.roster.entries { @enrolled.get(id) == number }
+  }
 
 // Starts a plan with nobody in it. Each group is a name and a quota.
 pub fn Plan.new(conditions: [Text], groups: [(Text, Int)]) -> Plan fails Problem {
@@ -33,7 +46,13 @@ pub fn Plan.new(conditions: [Text], groups: [(Text, Int)]) -> Plan fails Problem
   (first_name, first_quota) = groups.first() else fail :no_groups
   key = group_key(first_name)
   first = Group { name: first_name, quota: checked_quota(first_quota, study), study }
-  var plan = Plan { conditions, groups: [first], numbers: Map.of_pairs([(key, 0)]) }
+  var plan = Plan {
+    conditions,
+    groups: [first],
+    numbers: Map.of_pairs([(key, 0)]),
+    enrolled: Map(),
+  }
+
   for (name, quota) in groups[1..] { plan.add_group(name, quota) }
   plan
 }
@@ -55,6 +74,39 @@ pub fn Plan.add_group(edit self, name: Str, quota: Int) fails Problem {
   @groups.push(Group { name, quota: checked_quota(quota, study), study })
   @numbers[key] = @groups.size - 1
 }
+
+// Gives a newcomer an order in an open group, just as that group's study would. An unknown group is
+// refused first, then an id that has enrolled in any group, and then a group that isn't open.
+pub fn Plan.enroll<E>(
+  edit self,
+  id: Str,
+  group_name: Str,
+  random_below: fn(Int) -> Int fails E,
+) -> Participant fails Problem | E {
+  claim if fails { identical(self, old self) }
+
+  number = @number_of(group_name) else fail Problem.unknown_group(group_name)
+  if @enrolled.has(id) { fail Problem.already_enrolled(id) }
+  newcomer = @groups[number].enroll(id, random_below)
+  @enrolled[id] = number
+  newcomer
+}
+
+// These three do what a study's do, in the person's group.
+pub fn Plan.complete(edit self, id: Str) fails Problem {
+  @groups[@number_for(id)].study.complete(id)
+}
+
+pub fn Plan.abandon(edit self, id: Str) fails Problem { @groups[@number_for(id)].study.abandon(id) }
+
+pub fn Plan.exclude(edit self, id: Str, reason: Str) fails Problem {
+  @groups[@number_for(id)].study.exclude(id, reason)
+}
+
+pub fn Plan.member(self, id: Str) -> Member? { @describe(id, try @enrolled.get(id)) }
+
+// Everyone who ever enrolled in any group, in the order that they did.
+pub fn Plan.members(self) -> List<Member> { @enrolled.map((id, number) => @describe(id, number)) }
 
 // Every quota is a multiple of this.
 pub fn Plan.set_size(self) -> Int {
@@ -80,6 +132,21 @@ fn Plan.number_of(self, name: Str) -> Size? {
 
   number = try @numbers.get(unicode.name_key(name))
   if @groups[number].name == name { number } else { none }
+}
+
+// The number of this person's group.
+fn Plan.number_for(self, id: Str) -> Size fails Problem {
+  @enrolled.get(id) else fail :not_enrolled(id)
+}
+
+fn Plan.describe(self, id: Str, number: Size) -> Member {
+  proved require @enrolled.get(id) == number
+
+  group = @groups[number]
+  Member {
+    group: group.name,
+    participant: group.study.describe(id, group.study.roster.entries[id]),
+  }
 }
 
 fn group_key(name: Str) -> Text fails Problem {

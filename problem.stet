@@ -16,6 +16,9 @@ pub type Problem =
   | repeated_group(name: Text)
   | bad_quota(quota: Int, set_size: Int)
   | quota_too_low(quota: Int, opened_sets: Int)
+  | unknown_group(name: Text)
+  | group_is_waiting(name: Text)
+  | group_is_done(name: Text)
 
 pub Problem is Shown {
   fn text(self) -> Text {
@@ -39,6 +42,9 @@ pub Problem is Shown {
         "a quota has to be a positive multiple of {set_size}, up to a billion, but was {quota}"
       :quota_too_low(quota, opened_sets) =>
         "a quota of {quota} doesn't cover the {opened_sets} sets that have been opened"
+      :unknown_group(name) => "there's no group {name}"
+      :group_is_waiting(name) => "group {name} is full, but not everyone in it has finished"
+      :group_is_done(name) => "group {name} has met its quota"
     }
   }
 }

@@ -17,4 +17,7 @@ test message {
   :repeated_group("north")    => "group north is listed twice"
   :bad_quota(8, 6)            => "a quota has to be a positive multiple of 6, up to a billion, but was 8"
   :quota_too_low(4, 3)        => "a quota of 4 doesn't cover the 3 sets that have been opened"
+  :unknown_group("North")     => "there's no group North"
+  :group_is_waiting("north")  => "group north is full, but not everyone in it has finished"
+  :group_is_done("north")     => "group north has met its quota"
 }

@@ -23,6 +23,8 @@ pub type Roster {
   // For each slot that has been handed out, who has it now. It's none while the slot is free.
   pub readonly holders: List<Text?>,
   pub readonly first_free: Size,
+  pub readonly active: Size,
+  pub readonly completed: Size,
 }
   // Those who are active or completed hold their slots, so no two of them have the same one.
   claim every id, entry in @entries {
@@ -38,6 +40,9 @@ pub type Roster {
 
   claim every _, entry in @entries { has_fitting_reason(entry) }
 
+  claim @active == @entries.values().count(entry => entry.status == :active)
+  claim @completed == @entries.values().count(entry => entry.status == :completed)
+
   // The entries tell how the roster came about, which is what lets `restore` rebuild it.
   claim is_history(@entries.entry_list().map(item => item.value))
   claim @holders.size <= @entries.size
@@ -50,7 +55,9 @@ pub type Roster {
     and (every slot in 0..@first_free { @holders[slot] is not none })
     and (@first_free == @holders.size or @holders[@first_free] is none)
 
-pub fn Roster.new() -> Roster { Roster { entries: Map(), holders: [], first_free: 0 } }
+pub fn Roster.new() -> Roster {
+  Roster { entries: Map(), holders: [], first_free: 0, active: 0, completed: 0 }
+}
 
 // Rebuilds a roster from its entries. Returns none if someone is listed twice, has a slot that
 // was already taken or was reached by skipping another, or has a reason that doesn't fit.
@@ -93,6 +100,8 @@ pub fn Roster.restore(people: [(Text, Entry)]) -> Roster? {
     entries,
     holders,
     first_free: holders.find_where(holder => holder is none) else holders.size,
+    active: entries.count((_, entry) => entry.status == :active),
+    completed: entries.count((_, entry) => entry.status == :completed),
   }
 }
 
@@ -111,6 +120,7 @@ pub fn Roster.enroll(edit self, id: Str, slot: Size) {
   }
 
   @entries[id] = Entry { slot, status: :active }
+  @active += 1
   if slot == @holders.size { @holders.push(id) } else { @holders[slot] = id }
   while @first_free < @holders.size and @holders[@first_free] is not none { @first_free += 1 }
 }
@@ -119,6 +129,8 @@ pub fn Roster.complete(edit self, id: Str) fails Problem {
   claim ends_if_active(old self, self, id, :completed, succeeds)
 
   @entries[id] = Entry { slot: @slot_if(id, :active), status: :completed }
+  @active -= 1
+  @completed += 1
 }
 
 pub fn Roster.abandon(edit self, id: Str) fails Problem {
@@ -150,6 +162,7 @@ fn Roster.release(edit self, id: Str, take entry: Entry) {
 
   claim changes_only(old self, self, id, old entry)
 
+  if @entries[id].status == :active { @active -= 1 } else { @completed -= 1 }
   @holders[entry.slot] = none
   @first_free = min(@first_free, entry.slot)
   @entries[id] = entry

@@ -1,6 +1,6 @@
 // A plan has groups, each of which is a study that stops at its quota.
 
-import counterbalance { Plan }
+import counterbalance { GroupState, Member, Participant, Plan, Problem }
 
 const abc: List<Text> = ["A", "B", "C"]
 
@@ -41,4 +41,109 @@ test "a group can be added later, and one that's refused leaves no trace" {
   expect plan == Plan(abc, [("north", 6)])
   plan.add_group("east", 12)
   expect plan == Plan(abc, [("north", 6), ("east", 12)])
+}
+
+// Enrolls someone, in sets that are all AB, BA, and returns their set, place and order.
+fn join(edit plan: Plan, id: Str, group: Str) -> (Int, Int, Text) {
+  newcomer = plan.enroll(id, group, limit => limit - 1)
+  (newcomer.set, newcomer.place, newcomer.order.join(""))
+}
+
+// The same, for someone who shouldn't need a random number.
+fn refill(edit plan: Plan, id: Str, group: Str) -> (Int, Int, Text) {
+  newcomer = plan.enroll(id, group, _ => panic("no set is needed"))
+  (newcomer.set, newcomer.place, newcomer.order.join(""))
+}
+
+// A refusal draws no random number, and changes nothing.
+fn refusal(plan: Plan, id: Str, group: Str) -> Problem? {
+  var tried = copy plan
+  _ = refill(edit tried, id, group) catch problem {
+    expect tried == plan
+    return problem
+  }
+
+  none
+}
+
+fn standing(plan: Plan) -> List<(GroupState, Size)> {
+  plan.groups.map(group => (group.state(), group.to_recruit()))
+}
+
+// North is full, n1 having been replaced, and south has a place left. Nobody has finished.
+fn two_sites() -> Plan {
+  var plan = Plan(["A", "B"], [("north", 2), ("south", 4)])
+  expect join(edit plan, "n1", "north") == (0, 0, "AB")
+  expect refill(edit plan, "n2", "north") == (0, 1, "BA")
+  expect refusal(plan, "n3", "north") == :group_is_waiting("north")
+  plan.abandon("n1")
+  expect join(edit plan, "s1", "south") == (0, 0, "AB")
+  expect refill(edit plan, "s2", "south") == (0, 1, "BA")
+  expect join(edit plan, "s3", "south") == (1, 0, "AB")
+  expect refusal(plan, "n1", "south") == :already_enrolled("n1")
+  expect refusal(plan, "n1", "North") == :unknown_group("North")
+  expect refill(edit plan, "n3", "north") == (0, 0, "AB")
+  plan
+}
+
+fn north_is_done() -> Plan {
+  var plan = two_sites()
+  for id in ["n2", "n3", "s1"] { plan.complete(id) }
+  plan
+}
+
+test "each group has its own sets, and the plan lists everyone as they enrolled" {
+  plan = two_sites()
+  expect plan.members().map(member => "{member.participant.id} {member.group}")
+    == ["n1 north", "n2 north", "s1 south", "s2 south", "s3 south", "n3 north"]
+  expect plan.groups.map(group => group.study.sets.size) == [1, 2]
+  expect standing(plan) == [(:waiting, 0), (:open, 1)]
+}
+
+test "a group that's done is refused as done, but a used id is refused first" {
+  plan = north_is_done()
+  expect standing(plan) == [(:done, 0), (:open, 1)]
+  expect refusal(plan, "n4", "north") == :group_is_done("north")
+  expect refusal(plan, "s1", "north") == :already_enrolled("s1")
+  expect plan.group("north")?.study.completed_set(0) is some(people)
+    and people.map(person => person.id) == ["n3", "n2"]
+}
+
+test "an exclusion opens a group that was done" {
+  var plan = north_is_done()
+  plan.exclude("n2", "had a cold")
+  expect standing(plan) == [(:open, 1), (:open, 1)]
+  expect plan.member("n2") == Member {
+    group: "north",
+    participant: Participant {
+      id: "n2",
+      status: :excluded,
+      set: 0,
+      place: 1,
+      order: ["B", "A"],
+      reason: "had a cold",
+    },
+  }
+
+  expect refusal(plan, "n2", "south") == :already_enrolled("n2")
+  expect refill(edit plan, "n4", "north") == (0, 1, "BA")
+}
+
+test "a plan refuses what a study would, and then changes nothing" {
+  var plan = north_is_done()
+  expect plan.member("x") is none
+  expect plan.complete("x") fails :not_enrolled("x")
+  expect plan.abandon("x") fails :not_enrolled("x")
+  expect plan.exclude("x", "late") fails :not_enrolled("x")
+  expect plan.complete("n1") fails :already_abandoned("n1")
+  expect plan.abandon("s1") fails :already_completed("s1")
+  expect plan.exclude("s2", "late") fails :still_active("s2")
+  expect plan.exclude("s1", " ") fails :blank_reason
+  expect plan == north_is_done()
+}
+
+test "an enrollment with a bad random number doesn't use up the id" {
+  var plan = Plan(["A", "B"], [("north", 2)])
+  expect plan.enroll("n1", "north", limit => limit) fails :bad_random_number(2, 2)
+  expect plan == Plan(["A", "B"], [("north", 2)])
 }
