@@ -44,17 +44,31 @@ pub fn Plan.new(conditions: [Text], groups: [(Text, Int)]) -> Plan fails Problem
 
   study = Study(conditions)
   (first_name, first_quota) = groups.first() else fail :no_groups
-  key = group_key(first_name)
-  first = Group { name: first_name, quota: checked_quota(first_quota, study), study }
-  var plan = Plan {
-    conditions,
-    groups: [first],
-    numbers: Map.of_pairs([(key, 0)]),
-    enrolled: Map(),
-  }
-
+  var plan = Plan.from_study(study, first_name, first_quota)
   for (name, quota) in groups[1..] { plan.add_group(name, quota) }
   plan
+}
+
+// Starts a plan whose first group is a study that's under way. The quota has to cover its sets.
+pub fn Plan.from_study(take study: Study, name: Str, quota: Int) -> Plan fails Problem {
+  claim succeeds == (is_new_name(name, []) and is_good_quota(quota, old study))
+  claim if succeeds {
+    result.groups is [group]
+      and group.name == name
+      and group.quota == quota
+      and identical(group.study, old study)
+  }
+
+  key = group_key(name)
+  group = Group { name, quota: checked_quota(quota, study), study }
+  var enrolled = Map<Text, Size>()
+  for id, _ in group.study.roster.entries { enrolled[id] = 0 }
+  Plan {
+    conditions: group.study.conditions,
+    groups: [group],
+    numbers: Map.of_pairs([(key, 0)]),
+    enrolled,
+  }
 }
 
 // Adds a group with nobody in it. Names are checked as those of conditions are.
@@ -73,6 +87,16 @@ pub fn Plan.add_group(edit self, name: Str, quota: Int) fails Problem {
   study = Study(@conditions)
   @groups.push(Group { name, quota: checked_quota(quota, study), study })
   @numbers[key] = @groups.size - 1
+}
+
+// Raises or lowers a group's quota. It has to cover the sets that the group has opened.
+pub fn Plan.set_quota(edit self, group_name: Str, quota: Int) fails Problem {
+  claim succeeds
+    == ((old self).group(group_name) is some(group) and is_good_quota(quota, group.study))
+  claim if fails { identical(self, old self) }
+
+  edit group = @groups[@number_of(group_name) else fail :unknown_group(group_name)]
+  group.quota = checked_quota(quota, group.study)
 }
 
 // Gives a newcomer an order in an open group, just as that group's study would. An unknown group is

@@ -1,6 +1,7 @@
 // A plan has groups, each of which is a study that stops at its quota.
 
-import counterbalance { GroupState, Member, Participant, Plan, Problem }
+import counterbalance { GroupState, Member, Participant, Plan, Problem, Study }
+import json
 
 const abc: List<Text> = ["A", "B", "C"]
 
@@ -146,4 +147,52 @@ test "an enrollment with a bad random number doesn't use up the id" {
   var plan = Plan(["A", "B"], [("north", 2)])
   expect plan.enroll("n1", "north", limit => limit) fails :bad_random_number(2, 2)
   expect plan == Plan(["A", "B"], [("north", 2)])
+}
+
+test "a quota can be changed to any allowed number that covers the opened sets" {
+  var plan = north_is_done()
+  expect plan.set_quota("south", 2) fails :quota_too_low(2, 2)
+  expect plan.set_quota("south", 3) fails :bad_quota(3, 2)
+  expect plan.set_quota("South", 6) fails :unknown_group("South")
+  expect plan == north_is_done()
+
+  plan.set_quota("north", 6)
+  expect standing(plan) == [(:open, 4), (:open, 1)]
+  plan.set_quota("north", 2)
+  expect plan == north_is_done()
+}
+
+test "a set still counts as opened when everyone in it has dropped out" {
+  var plan = two_sites()
+  for id in ["s1", "s2", "s3"] { plan.abandon(id) }
+  expect plan.set_quota("south", 2) fails :quota_too_low(2, 2)
+}
+
+const pilot = `{"conditions":["A","B"],`
+  + `"sets":[[["A","B"],["B","A"]],[["A","B"],["B","A"]],[["A","B"],["B","A"]]],"participants":[`
+  + `{"id":"p1","status":"abandoned","set":0,"place":0},`
+  + `{"id":"p2","status":"completed","set":0,"place":1},`
+  + `{"id":"p3","status":"completed","set":1,"place":0},`
+  + `{"id":"p4","status":"abandoned","set":1,"place":1},`
+  + `{"id":"p5","status":"completed","set":2,"place":0},`
+  + `{"id":"p6","status":"abandoned","set":2,"place":1}]}`
+
+test "a study that an earlier version saved becomes a plan's first group" {
+  study = json.decode_saved<Study>(pilot)
+  expect Plan.from_study(study, "pilot", 4) fails :quota_too_low(4, 3)
+  expect Plan.from_study(study, "pilot", 7) fails :bad_quota(7, 2)
+  expect Plan.from_study(study, " ", 6) fails :blank_group
+
+  var plan = Plan.from_study(study, "pilot", 6)
+  expect plan.members().map(member => member.participant) == study.participants()
+  expect standing(plan) == [(:open, 3)]
+  expect refill(edit plan, "p7", "pilot") == (1, 1, "BA")
+  expect refill(edit plan, "p8", "pilot") == (0, 0, "AB")
+  expect refill(edit plan, "p9", "pilot") == (2, 1, "BA")
+  expect refusal(plan, "p10", "pilot") == :group_is_waiting("pilot")
+  for id in ["p7", "p8", "p9"] { plan.complete(id) }
+  expect standing(plan) == [(:done, 0)] and plan.groups[0].study.report().is_balanced
+
+  plan.add_group("main", 2)
+  expect refusal(plan, "p1", "main") == :already_enrolled("p1")
 }
