@@ -72,10 +72,10 @@ fn verdict(report: Report) -> Text {
   lines.join("\n")
 }
 
+fn order_line(order: Order) -> Text { as_one_line("  {order.map(as_list_item).join(", ")}") }
+
 // As a table's cell, it has the same characters replaced as the tables do, such as line endings.
-fn order_line(order: Order) -> Text {
-  unicode.format_table([["  {order.map(as_list_item).join(", ")}"]], []).trim_suffix("\n")
-}
+pub fn as_one_line(text: Str) -> Text { unicode.format_table([[text]], []).trim_suffix("\n") }
 
 // Quotes a name that could be taken for several, or for the start of a quoted one.
 fn as_list_item(name: Text) -> Text {

@@ -191,8 +191,64 @@ test "a study that an earlier version saved becomes a plan's first group" {
   expect refill(edit plan, "p9", "pilot") == (2, 1, "BA")
   expect refusal(plan, "p10", "pilot") == :group_is_waiting("pilot")
   for id in ["p7", "p8", "p9"] { plan.complete(id) }
-  expect standing(plan) == [(:done, 0)] and plan.groups[0].study.report().is_balanced
+  expect plan.report().is_done and plan.report().groups[0].report.is_balanced
 
   plan.add_group("main", 2)
   expect refusal(plan, "p1", "main") == :already_enrolled("p1")
+}
+
+test "a plan's report prints each group's heading and report, and then the totals" {
+  expect "{north_is_done().report()}" == """
+    north: done, 2 of 2 completed, 0 to recruit
+
+    2 completed, 0 active, 1 abandoned
+
+    Position  1  2
+    A         1  1
+    B         1  1
+
+    Followed by  A  B
+    A            0  1
+    B            1  0
+
+    Balanced.
+
+    south: open, 1 of 4 completed, 1 to recruit
+
+    1 completed, 2 active, 0 abandoned
+
+    Position  1  2
+    A         1  0
+    B         0  1
+
+    Followed by  A  B
+    A            0  1
+    B            0  0
+
+    Not balanced. 1 more completion would restore balance:
+      B, A
+    Finishing every opened set takes 3 more.
+
+    In all: 3 of 6 completed, 1 to recruit
+    """
+
+  expect "{two_sites().report()}".starts_with("north: waiting, 0 of 2 completed, 0 to recruit\n\n")
+}
+
+test "a plan's report adds up its groups" {
+  var plan = north_is_done()
+  plan.add_group("east", 10)
+  plan.exclude("s1", "had a cold")
+  plan.abandon("s2")
+  plan.exclude("n2", "had a cold")
+  plan.exclude("n3", "had a cold")
+  report = plan.report()
+  expect [report.completed, report.active, report.abandoned, report.excluded] == [0, 1, 2, 3]
+  expect report.quota == 16 and report.to_recruit == 15 and not report.is_done
+  expect report.groups.map(group => group.report) == plan.groups.map(group => group.study.report())
+}
+
+test "totals can be far above the largest quota" {
+  plan = Plan(abc[..2], List.filled_by(5, number => ("site {number}", 1_000_000_000)))
+  expect "{plan.report()}".ends_with("\n\nIn all: 0 of 5000000000 completed, 5000000000 to recruit")
 }

@@ -1,6 +1,6 @@
 // A caller can build or edit a Report, so printing mustn't rely on where it came from.
 
-import counterbalance { Order, Report, Study }
+import counterbalance { Order, Plan, PlanReport, Report, Study }
 
 test "any report can be printed" (report: Report) {
   expect "{report}".starts_with("{report.completed} completed")
@@ -50,4 +50,17 @@ test "each needed order has a line, and no two different orders print alike" {
   lines = list.lines().filter(line => line.starts_with("  "))
   expect lines.size == needed_orders.size
   expect Set.of(lines).size == lines.size
+}
+
+test "any plan's report can be printed" (report: PlanReport) {
+  expect "{report}".ends_with("{report.to_recruit} to recruit")
+}
+
+test "a group's name is printed as a condition's is in the tables" {
+  code = each(each(0..0xb0), 0x61c, each(0x2000..0x2070))
+  name = "\"<{Char.of(u32(code)) else panic("none is a surrogate")}>, UK"
+  lines = "{Plan([name], [(name, 1)]).report()}".split('\n').list()
+  expect lines.size == "{Plan(["A"], [("north", 1)]).report()}".split('\n').count()
+  spelled = lines[5].trim_suffix("0").trim_end()
+  expect lines[0] == "{spelled}: open, 0 of 1 completed, 1 to recruit"
 }
