@@ -10,7 +10,7 @@ pub module
 
 must only panic explicitly
 
-part group, plan, plan_report, saving
+part group, plan, plan_report, plan_saving, saving
 part proofs/counterbalance, proofs/next_slot
 
 import json { Json }

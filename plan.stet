@@ -25,6 +25,13 @@ pub type Plan {
     every id, _ in group.study.roster.entries { @enrolled.get(id) == number }
   }
 
+  claim @enrolled.size == @groups.sum(group => group.study.roster.entries.size)
+
+  // A group lists its people in the same sequence as the plan does, which loading relies on.
+  claim every number, group in @groups {
+    ids_in(@enrolled.entry_list(), number) == group.study.roster.entries.keys()
+  }
+
 // Starts a plan with nobody in it. Each group is a name and a quota.
 pub fn Plan.new(conditions: [Text], groups: [(Text, Int)]) -> Plan fails Problem {
   claim succeeds
@@ -195,4 +202,8 @@ spec fn indexes_names(numbers: Map<Text, Size>, names: [Text]) -> Bool {
       and entry.value == number
       and not entry.key.is_empty()
   }
+}
+
+spec fn ids_in(enrolled: [MapEntry<Text, Size>], number: Int) -> [Text] {
+  enrolled.filter(entry => entry.value == number).map(entry => entry.key)
 }

@@ -252,3 +252,27 @@ test "totals can be far above the largest quota" {
   plan = Plan(abc[..2], List.filled_by(5, number => ("site {number}", 1_000_000_000)))
   expect "{plan.report()}".ends_with("\n\nIn all: 0 of 5000000000 completed, 5000000000 to recruit")
 }
+
+test "a plan goes on after it's saved and loaded" {
+  var saved = north_is_done()
+  saved.exclude("n2", "had a cold")
+  var plan = json.decode_saved<Plan>(json.encode(saved))
+  expect plan == saved and plan.members() == saved.members()
+  expect plan.group("north")?.state() == :open
+  expect refill(edit plan, "n4", "north") == (0, 1, "BA")
+
+  expect plan.set_quota("south", 2) fails :quota_too_low(2, 2)
+  plan.set_quota("north", 4)
+  expect join(edit plan, "n5", "north") == (1, 0, "AB")
+  expect plan.set_quota("north", 2) fails :quota_too_low(2, 2)
+
+  plan.add_group("east", 2)
+  printed = "{plan.report()}"
+  expect printed.lines().filter(line => line.ends_with("to recruit")) == [
+    "north: open, 1 of 4 completed, 1 to recruit",
+    "south: open, 1 of 4 completed, 1 to recruit",
+    "east: open, 0 of 2 completed, 2 to recruit",
+    "In all: 2 of 10 completed, 4 to recruit",
+  ]
+  expect printed.ends_with("\n\nIn all: 2 of 10 completed, 4 to recruit")
+}

@@ -1,4 +1,4 @@
-import counterbalance { Study }
+import counterbalance { Plan, Study }
 import json
 
 const saved = `{"conditions":["A","B"],"sets":[[["A","B"],["B","A"]]],"participants":[`
@@ -59,4 +59,73 @@ test "a study loads with nobody in it, or with nobody but dropouts" {
   var loaded = json.decode_saved<Study>(json.encode(study))
   expect loaded.participants() == study.participants()
   expect loaded.enroll("new", _ => 0) == study.enroll("new", _ => 0)
+}
+
+const saved_plan = `{"conditions":["A","B"],"groups":[`
+  + `{"name":"north","quota":2,"sets":[[["A","B"],["B","A"]]]},`
+  + `{"name":"south","quota":4,"sets":[[["A","B"],["B","A"]],[["A","B"],["B","A"]]]},`
+  + `{"name":"east","quota":6,"sets":[]}],"participants":[`
+  + `{"id":"n1","group":"north","status":"excluded","set":0,"place":0,"reason":"had a cold"},`
+  + `{"id":"s1","group":"south","status":"active","set":0,"place":0},`
+  + `{"id":"s2","group":"south","status":"active","set":0,"place":1},`
+  + `{"id":"s3","group":"south","status":"abandoned","set":1,"place":0},`
+  + `{"id":"n2","group":"north","status":"active","set":0,"place":0}]}`
+
+test "a plan is saved as its conditions, its groups and its participants" {
+  var plan = Plan(["A", "B"], [("north", 2), ("south", 4), ("east", 6)])
+  plan.complete(plan.enroll("n1", "north", limit => limit - 1).id)
+  plan.exclude("n1", "had a cold")
+  for id in ["s1", "s2", "s3"] { _ = plan.enroll(id, "south", limit => limit - 1) }
+  plan.abandon("s3")
+  _ = plan.enroll("n2", "north", limit => limit - 1)
+  expect json.encode(plan) == saved_plan
+  expect json.decode_saved<Plan>(saved_plan) == plan
+}
+
+test "a saved plan that breaks a rule is refused" {
+  (good, bad) = each(
+    (`"s1"`, `"n1"`),
+    (`"s3"`, `"n1"`),
+    (`"s2"`, `"s1"`),
+    (`"n2","group":"north"`, `"n2","group":"North"`),
+    (`"n2","group":"north"`, `"n2","group":"south"`),
+    (`"n2","group":"north"`, `"n2","group":"east"`),
+    (`"east"`, `"north"`),
+    (`"east"`, `"North "`),
+    (`"east"`, `" "`),
+    (`"quota":4`, `"quota":2`),
+    (`"quota":6`, `"quota":5`),
+    (`"quota":6`, `"quota":0`),
+    (`"quota":6`, `"quota":1000000002`),
+    (`"sets":[]`, `"sets":[[["A","B"],["B","A"]]]`),
+    (`["B","A"]]]},{"name":"east"`, `["A","B"]]]},{"name":"east"`),
+    (`"conditions":["A","B"]`, `"conditions":["A","C"]`),
+    (`"had a cold"`, `" "`),
+    (`,"reason":"had a cold"`, ""),
+    (`"excluded"`, `"abandoned"`),
+    (`"quota":6`, `"quota":6,"note":"new"`),
+  )
+
+  expect json.decode_saved<Plan>(saved_plan.replace(good, bad)) fails json.Error { .. }
+}
+
+test "a saved plan needs a group, and isn't taken for a study" {
+  no_groups = `{"conditions":["A"],"groups":[],"participants":[]}`
+  expect json.decode_saved<Plan>(no_groups) fails json.Error { .. }
+  expect json.decode<Plan>(saved) fails json.Error { .. }
+  expect json.decode<Study>(saved_plan) fails json.Error { .. }
+}
+
+test "any ids and any accepted group names survive saving" (names: List<Text>, ids: List<Text>) {
+  var plan = Plan(["A", "B"], [("\"north\"\n", 1_000)])
+  for name in names {
+    plan.add_group(name, 1_000) catch :blank_group | :repeated_group(_) {}
+  }
+
+  for number, id in Set.of(ids + ["", "null"]).keys() {
+    _ = plan.enroll(id, plan.groups[number % plan.groups.size].name, _ => 0)
+  }
+
+  loaded = json.decode_saved<Plan>(json.encode(plan))
+  expect loaded == plan and loaded.members() == plan.members()
 }
