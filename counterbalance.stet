@@ -11,7 +11,7 @@ pub module
 must only panic explicitly
 
 part group, plan, plan_report, plan_saving, saving
-part proofs/counterbalance, proofs/next_slot
+part proofs/counterbalance, proofs/next_slot, proofs/plan
 
 import json { Json }
 import unicode
@@ -125,6 +125,11 @@ pub fn Study.enroll<E>(edit self, id: Str, random_below: fn(Int) -> Int fails E)
       and has_each_once(result.order, @conditions)
   }
 
+  // Only the random numbers can keep a newcomer out.
+  claim if (old self).participant(id) is none {
+    fails Problem.bad_random_number(..) or not fails Problem
+  }
+
   // Nobody else's order changes.
   claim @conditions == old @conditions and (old @sets).is_prefix_of(@sets)
   claim every other: Text {
@@ -132,6 +137,7 @@ pub fn Study.enroll<E>(edit self, id: Str, random_below: fn(Int) -> Int fails E)
   }
 
   claim if succeeds { @participants() == old @participants() + [result] }
+  claim if succeeds { @ids() == old @ids() + [id] }
 
   // A short order goes first, and a set is opened only to hand out its first place.
   claim if succeeds { (old self).goes_next(result.set, result.place) }
@@ -362,6 +368,9 @@ pub spec fn are_good_names(conditions: [Text]) -> Bool {
   }
 }
 
+// Everyone's id, in the order that they enrolled.
+pub spec fn Study.ids(self) -> [Text] { @roster.entries.keys() }
+
 // The orders of these sets that none of these people has finished.
 pub spec fn unfinished_orders(sets: [List<Order>], people: [Participant]) -> [Order] {
   orders_where(sets, (set, place) => not has_finisher(people, set, place))
@@ -546,6 +555,7 @@ pub spec fn excludes_only(
 pub spec fn changes_only(before: Study, after: Study, person: Participant) -> Bool {
   after.conditions == before.conditions
     and after.sets == before.sets
+    and after.ids() == before.ids()
     and after.participant(person.id) == person
     and every other: Text {
       other == person.id or after.participant(other) == before.participant(other)

@@ -26,6 +26,7 @@ pub fn Group.to_recruit(self) -> Size {
       - people.count(person => person.status == :active)
       - people.count(person => person.status == :completed)
 
+  proof roster_counts_people(@study)
   @quota - @study.roster.active - @study.roster.completed
 }
 
@@ -34,12 +35,25 @@ pub fn Group.state(self) -> GroupState {
   claim (result == :done)
     == (@study.participants().count(person => person.status == :completed) == @quota)
 
+  proof roster_counts_people(@study)
   if @to_recruit() > 0 { return :open }
   if @study.roster.completed == @quota { :done } else { :waiting }
 }
 
 fn Group.enroll<E>(edit self, id: Str, random_below: fn(Int) -> Int fails E) -> Participant
     fails Problem | E {
+  claim if fails { identical(self, old self) }
+  claim if (old self).state() == :open and (old @study).participant(id) is none {
+    fails Problem.bad_random_number(..) or not fails Problem
+  }
+
+  claim if (old self).state() == :waiting { fails Problem.group_is_waiting(_) }
+  claim if (old self).state() == :done { fails Problem.group_is_done(_) }
+  claim if succeeds {
+    (old self).state() == :open and is_enrollment(old self, self, id, result)
+  }
+
+  proof open_group_has_room(self)
   match @state() {
     :open => @study.enroll(id, random_below)
     :waiting => fail Problem.group_is_waiting(@name)
@@ -65,4 +79,22 @@ pub spec fn is_allowed_quota(quota: Int, set_size: Int) -> Bool {
 // The quota is allowed, and covers the sets that the study has opened.
 pub spec fn is_good_quota(quota: Int, study: Study) -> Bool {
   is_allowed_quota(quota, study.set_size()) and study.sets.size * study.set_size() <= quota
+}
+
+// A newcomer has joined the group by a study's rules, and nothing else about it has changed.
+pub spec fn is_enrollment(before: Group, after: Group, id: Text, newcomer: Participant) -> Bool {
+  after.name == before.name
+    and after.quota == before.quota
+    and after.study.conditions == before.study.conditions
+    and before.study.sets.is_prefix_of(after.study.sets)
+    and after.study.participant(id) == newcomer
+    and after.study.ids() == before.study.ids() + [id]
+    and newcomer.status == :active
+    and (every other: Text {
+      other == id or after.study.participant(other) == before.study.participant(other)
+    })
+    and before.study.goes_next(newcomer.set, newcomer.place)
+    and (after.study.sets.size > before.study.sets.size) == before.study.is_full()
+    and (after.study.sets.size == before.study.sets.size
+      or before.study.has_reissued_every_freed_order())
 }

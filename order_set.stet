@@ -14,6 +14,7 @@ pub fn draw<E>(conditions: [Text], random_below: fn(Int) -> Int fails E) -> List
 
   claim if succeeds { result.size == williams.set_size(conditions.size) }
   claim if succeeds { is_balanced_set(result, conditions) }
+  claim fails Problem.bad_random_number(..) or not fails Problem
 
   var labels = copy conditions
   shuffle(edit labels, draw_numbers(labels.size, random_below))
@@ -29,6 +30,7 @@ pub fn draw<E>(conditions: [Text], random_below: fn(Int) -> Int fails E) -> List
 fn draw_numbers<E>(size: Size, random_below: fn(Int) -> Int fails E) -> List<Int>
     fails Problem | E {
   claim if succeeds { is_draw(result, size) }
+  claim fails Problem.bad_random_number(..) or not fails Problem
 
   var numbers = List<Int>()
   for last in reverse 1..size {

@@ -29,7 +29,7 @@ pub type Plan {
 
   // A group lists its people in the same sequence as the plan does, which loading relies on.
   claim every number, group in @groups {
-    ids_in(@enrolled.entry_list(), number) == group.study.roster.entries.keys()
+    ids_in(@enrolled.entry_list(), number) == group.study.ids()
   }
 
 // Starts a plan with nobody in it. Each group is a name and a quota.
@@ -68,8 +68,9 @@ pub fn Plan.from_study(take study: Study, name: Str, quota: Int) -> Plan fails P
 
   key = group_key(name)
   group = Group { name, quota: checked_quota(quota, study), study }
-  var enrolled = Map<Text, Size>()
-  for id, _ in group.study.roster.entries { enrolled[id] = 0 }
+  enrolled = Map.of(group.study.roster.entries.keys(), id => (id, Size(0)))
+  prove enrolled.keys() == group.study.ids()
+  prove ids_in(enrolled.entry_list(), 0) == group.study.ids()
   Plan {
     conditions: group.study.conditions,
     groups: [group],
@@ -101,6 +102,13 @@ pub fn Plan.set_quota(edit self, group_name: Str, quota: Int) fails Problem {
   claim succeeds
     == ((old self).group(group_name) is some(group) and is_good_quota(quota, group.study))
   claim if fails { identical(self, old self) }
+  claim only_this_group_changes(old self, self, group_name)
+  claim if succeeds {
+    (old self).group(group_name) is some(before)
+      and @group(group_name) is some(after)
+      and after.quota == quota
+      and identical(after.study, before.study)
+  }
 
   edit group = @groups[@number_of(group_name) else fail :unknown_group(group_name)]
   group.quota = checked_quota(quota, group.study)
@@ -116,28 +124,105 @@ pub fn Plan.enroll<E>(
 ) -> Participant fails Problem | E {
   claim if fails { identical(self, old self) }
 
+  // Nobody gets a second order, in any group, and a refusal says why.
+  claim if (old self).group(group_name) is some(group) {
+    if (old self).member(id) is not none {
+      fails Problem.already_enrolled(_)
+    } else {
+      match group.state() {
+        :open => fails Problem.bad_random_number(..) or not fails Problem
+        :waiting => fails Problem.group_is_waiting(_)
+        :done => fails Problem.group_is_done(_)
+      }
+    }
+  } else {
+    fails Problem.unknown_group(_)
+  }
+
+  claim only_this_group_changes(old self, self, group_name)
+  claim if succeeds {
+    (old self).group(group_name) is some(before)
+      and @group(group_name) is some(after)
+      and before.state() == :open
+      and is_enrollment(before, after, id, result)
+  }
+
+  claim if succeeds {
+    @member(id) == Member { group: group_name, participant: result }
+  }
+
+  claim every other: Text { other == id or @member(other) == (old self).member(other) }
+  claim if succeeds {
+    @members() == old @members() + [Member { group: group_name, participant: result }]
+  }
+
   number = @number_of(group_name) else fail Problem.unknown_group(group_name)
   if @enrolled.has(id) { fail Problem.already_enrolled(id) }
+  prove not @groups[number].study.roster.entries.has(id)
   newcomer = @groups[number].enroll(id, random_below)
   @enrolled[id] = number
+  prove every other, group in @groups {
+    ids_in(@enrolled.entry_list(), other) == group.study.ids()
+  } by {
+    one_more_id((old @enrolled).entry_list(), @enrolled.entry_list(), id, number, other)
+    cases other == number
+  }
+
   newcomer
 }
 
 // These three do what a study's do, in the person's group.
 pub fn Plan.complete(edit self, id: Str) fails Problem {
+  claim is_passed_on(
+    old self,
+    self,
+    id,
+    succeeds,
+    (before, after) => ends_only(before, after, id, :completed, succeeds),
+  )
+
   @groups[@number_for(id)].study.complete(id)
 }
 
-pub fn Plan.abandon(edit self, id: Str) fails Problem { @groups[@number_for(id)].study.abandon(id) }
+pub fn Plan.abandon(edit self, id: Str) fails Problem {
+  claim is_passed_on(
+    old self,
+    self,
+    id,
+    succeeds,
+    (before, after) => ends_only(before, after, id, :abandoned, succeeds),
+  )
+
+  @groups[@number_for(id)].study.abandon(id)
+}
 
 pub fn Plan.exclude(edit self, id: Str, reason: Str) fails Problem {
+  claim is_passed_on(
+    old self,
+    self,
+    id,
+    succeeds,
+    (before, after) => excludes_only(before, after, id, reason, succeeds),
+  )
+
   @groups[@number_for(id)].study.exclude(id, reason)
 }
 
 pub fn Plan.member(self, id: Str) -> Member? { @describe(id, try @enrolled.get(id)) }
 
 // Everyone who ever enrolled in any group, in the order that they did.
-pub fn Plan.members(self) -> List<Member> { @enrolled.map((id, number) => @describe(id, number)) }
+pub fn Plan.members(self) -> List<Member> {
+  claim every member in result { @member(member.participant.id) == member }
+  claim every id: Text {
+    if @member(id) is some(member) { result.has(member) }
+  }
+
+  claim result.all_distinct(member => member.participant.id)
+  claim result.size == @enrolled.size
+    and every at, member in result { member.participant.id == @enrolled.entry_list()[at].key }
+
+  @enrolled.map((id, number) => @describe(id, number))
+}
 
 // Every quota is a multiple of this.
 pub fn Plan.set_size(self) -> Int {
@@ -167,6 +252,9 @@ fn Plan.number_of(self, name: Str) -> Size? {
 
 // The number of this person's group.
 fn Plan.number_for(self, id: Str) -> Size fails Problem {
+  claim succeeds == @enrolled.has(id)
+  claim if succeeds { @enrolled.get(id) == result and result < @groups.size }
+
   @enrolled.get(id) else fail :not_enrolled(id)
 }
 
@@ -194,6 +282,41 @@ pub spec fn is_new_name(name: Text, groups: [Group]) -> Bool {
 
 pub spec fn is_new_group(group: Group, name: Text, quota: Int) -> Bool {
   group.name == name and group.quota == quota and group.study.sets.is_empty()
+}
+
+// The other groups are as they were, and this one keeps its name and its place among them.
+pub spec fn only_this_group_changes(before: Plan, after: Plan, name: Text) -> Bool {
+  after.conditions == before.conditions
+    and after.groups.size == before.groups.size
+    and every number, group in before.groups {
+      if group.name == name {
+        after.groups[number].name == name
+      } else {
+        identical(after.groups[number], group)
+      }
+    }
+}
+
+// A call about one person goes to their group's study, which changes by this rule, and nothing else
+// changes. It's refused for someone who never enrolled.
+pub spec fn is_passed_on(
+  before: Plan,
+  after: Plan,
+  id: Text,
+  succeeded: Bool,
+  rule: fn(Study, Study) -> Bool,
+) -> Bool {
+  if before.member(id) is some(member) {
+    only_this_group_changes(before, after, member.group)
+      and identical(after.enrolled, before.enrolled)
+      and (succeeded or identical(after, before))
+      and before.group(member.group) is some(was)
+      and after.group(member.group) is some(now)
+      and now.quota == was.quota
+      and rule(was.study, now.study)
+  } else {
+    not succeeded and identical(after, before)
+  }
 }
 
 spec fn indexes_names(numbers: Map<Text, Size>, names: [Text]) -> Bool {

@@ -25,7 +25,31 @@ pub data PlanReport {
 }
 
 pub fn Plan.report(self) -> PlanReport {
-  groups = @groups.map(group => group.report())
+  claim result.groups.size == @groups.size
+  claim every number, group in @groups {
+    if group.report() returns alone { result.groups[number] == alone }
+  }
+
+  claim result.quota == result.groups.sum(group => group.quota)
+  claim result.to_recruit == result.groups.sum(group => group.to_recruit)
+  claim result.active == result.groups.sum(group => group.report.active)
+  claim result.completed == result.groups.sum(group => group.report.completed)
+  claim result.abandoned == result.groups.sum(group => group.report.abandoned)
+  claim result.excluded == result.groups.sum(group => group.report.excluded)
+  claim result.is_done == every group in result.groups { group.state == :done }
+
+  var groups = List<GroupReport>()
+  for done, group in @groups {
+    invariant groups.size == done
+      and every number, summary in groups { is_small(summary, @groups[number]) }
+    invariant every number, summary in groups {
+      if @groups[number].report() returns alone { summary == alone }
+    }
+
+    groups.push(group.report())
+  }
+
+  proof totals_are_small(self, groups)
   PlanReport {
     quota: groups.sum(group => group.quota),
     active: groups.sum(group => group.report.active),
@@ -39,6 +63,18 @@ pub fn Plan.report(self) -> PlanReport {
 }
 
 pub fn Group.report(self) -> GroupReport {
+  claim result.name == @name and result.quota == @quota and result.report == @study.report()
+  claim result.state == @state() and result.to_recruit == @to_recruit()
+
+  // The quota is never passed, and a group that's done is balanced.
+  claim result.report.active + result.report.completed + result.to_recruit == @quota
+  claim (result.state == :done) == (result.report.completed == @quota)
+  claim result.state != :done or result.report.is_balanced
+
+  // There's room to finish every opened set.
+  claim result.report.completions_to_finish - result.report.active <= result.to_recruit
+  claim max(result.report.abandoned, result.report.excluded) <= @study.roster.entries.size
+
   GroupReport {
     name: @name,
     quota: @quota,

@@ -24,6 +24,8 @@ pub Plan is Json { is_saved = true }
 
 pub Plan is StandIn {
   fn stand_in(self) -> SavedPlan {
+    claim is_saved_plan(result, self)
+
     SavedPlan {
       conditions: @conditions,
       groups: @groups.map(group => SavedGroup {
@@ -38,14 +40,61 @@ pub Plan is StandIn {
   rejection = "must be a plan whose groups are sound studies within their quotas, with nobody twice"
 
   fn from_stand_in(take saved: SavedPlan) -> Plan? {
+    // Whatever was saved comes back as it was.
+    claim every plan: Plan {
+      if is_saved_plan(saved, plan) { json.is_copy(result, plan) }
+    }
+
+    prove every plan: Plan {
+      if is_saved_plan(saved, plan) { has_good_groups(saved) }
+    } by {
+      saved_groups_are_good(saved, plan)
+    }
+
     empty = Plan(saved.conditions, saved.groups.map(group => (group.name, group.quota))) catch _ {
       return none
+    }
+
+    prove every number, group in empty.groups { group.name == saved.groups[number].name }
+    prove every plan: Plan {
+      if is_saved_plan(saved, plan) { can_be_sorted(saved.participants, empty.groups) }
+    } by {
+      saved_people_can_be_sorted(saved, plan, empty.groups)
     }
 
     (enrolled, people) = try empty.sort_into_groups(saved.participants)
     var groups = List<Group>()
     for number, group in saved.groups {
+      invariant groups.size == number and every at, loaded in groups {
+        is_loaded_from(loaded, saved.conditions, saved.groups[at], people[at])
+      }
+
+      invariant groups.sum(loaded => loaded.study.roster.entries.size)
+        == people[..number].sum(list => list.size)
+      invariant every plan: Plan {
+        if is_saved_plan(saved, plan) {
+          every at, loaded in groups { is_copy_of_group(loaded, plan.groups[at]) }
+        }
+      }
+
+      prove every plan: Plan {
+        if is_saved_plan(saved, plan) {
+          is_saved_group(saved.conditions, group, people[number], plan.groups[number])
+        }
+      } by {
+        each_group_is_saved(saved, plan, number, people[number])
+      }
+
       groups.push(try load_group(saved.conditions, group, people[number]))
+    }
+
+    proof lists_decide_membership(enrolled, groups)
+    prove groups.map(group => group.name) == empty.groups.map(group => group.name)
+    prove every plan: Plan {
+      if is_saved_plan(saved, plan) {
+        identical(enrolled.entry_list(), plan.enrolled.entry_list())
+          and identical(empty.numbers.entry_list(), plan.numbers.entry_list())
+      }
     }
 
     Plan { ..empty, groups, enrolled }
@@ -68,8 +117,26 @@ fn Plan.sort_into_groups(
   self,
   members: [SavedMember],
 ) -> (Map<Text, Size>, List<List<SavedParticipant>>)? {
+  claim (result is not none) == can_be_sorted(members, @groups)
+  claim if result is some((enrolled, people)) {
+    numbers_members(enrolled.entry_list(), members, @groups)
+      and people.size == @groups.size
+      and people.sum(list => list.size) == members.size
+      and every number, list in people {
+        list == people_in(members, @groups[number].name)
+          and list.map(person => person.id) == ids_in(enrolled.entry_list(), number)
+      }
+  }
+
   var enrolled = Map<Text, Size>(), people = List.filled(@groups.size, List<SavedParticipant>())
-  for member in members {
+  for done, member in members {
+    invariant numbers_members(enrolled.entry_list(), members[..done], @groups)
+    invariant people.size == @groups.size and people.sum(list => list.size) == done
+    invariant every at, list in people { list == people_in(members[..done], @groups[at].name) }
+    invariant every at, list in people {
+      list.map(person => person.id) == ids_in(enrolled.entry_list(), at)
+    }
+
     number = try @number_of(member.group)
     if enrolled.has(member.id) { return none }
     enrolled[member.id] = number
@@ -80,7 +147,24 @@ fn Plan.sort_into_groups(
 }
 
 fn load_group(conditions: [Text], saved: SavedGroup, participants: [SavedParticipant]) -> Group? {
+  claim if result is some(loaded) { is_loaded_from(loaded, conditions, saved, participants) }
+  claim every group: Group {
+    if is_saved_group(conditions, saved, participants, group) {
+      result is some(loaded) and is_copy_of_group(loaded, group)
+    }
+  }
+
   study = try Study.from_stand_in(SavedStudy { conditions, sets: saved.sets, participants })
   quota = checked_quota(saved.quota, study) catch _ { return none }
   Group { name: saved.name, quota, study }
+}
+
+pub spec fn is_saved_plan(saved: SavedPlan, plan: Plan) -> Bool {
+  saved.conditions == plan.conditions
+    and saved.groups.size == plan.groups.size
+    and (every number, group in plan.groups { is_saved_heading(saved.groups[number], group) })
+    and numbers_members(plan.enrolled.entry_list(), saved.participants, plan.groups)
+    and every at, entry in plan.enrolled.entry_list() {
+      is_saved_person(without_group(saved.participants[at]), plan.groups[entry.value].study)
+    }
 }

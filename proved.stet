@@ -1,7 +1,8 @@
 // Laws of the package, in terms of what its users can call. Nothing imports this file.
 
 import json
-import ./counterbalance { Participant, Study, with_status }
+import ./balance { is_balanced }
+import ./counterbalance { Group, Participant, Plan, Problem, Study, with_status }
 
 // Of those who have the same place in a set, all but one have dropped out or been excluded.
 pub proof fn an_order_has_one_holder(study: Study, id: Text, other_id: Text) {
@@ -121,4 +122,68 @@ pub fn enroll_with_good_numbers(edit study: Study, id: Str) {
   claim succeeds == ((old study).participant(id) is none)
 
   _ = study.enroll(id, limit => Random.below(limit))
+}
+
+// A group never has more people active or completed than its quota. One that's done has just that
+// many results, and they're balanced.
+pub fn a_group_keeps_to_its_quota(group: Group) {
+  spec people = group.study.participants()
+  spec seen = people.filter(person => person.status == :completed).map(person => person.order)
+  spec conditions = group.study.conditions
+  claim people.count(person => person.status == :active) + seen.size <= group.quota
+  claim if group.state() == :done {
+    seen.size == group.quota and is_balanced(seen, conditions, seen.size / conditions.size)
+  }
+
+  _ = group.report()
+  _ = group.study.report()
+}
+
+// Nobody has an order in two groups, and the plan knows everyone as their group does.
+pub proof fn a_person_is_in_one_group(plan: Plan, id: Text) {
+  claim every group in plan.groups {
+    if group.study.participant(id) is some(person) {
+      plan.member(id) is some(member)
+        and member.group == group.name
+        and member.participant == person
+    }
+  }
+
+  claim if plan.member(id) is some(member) {
+    plan.group(member.group) is some(group) and group.study.participant(id) == member.participant
+  }
+
+  claim plan.groups.all_distinct(group => group.name)
+}
+
+pub proof fn a_saved_plan_loads_unchanged(plan: Plan) {
+  claim if json.encode(plan) returns text and json.try_decode<Plan>(text) returns loaded {
+    json.is_copy(loaded, plan) and loaded == plan
+  }
+}
+
+pub fn decode_saved_reads_a_plan_back(plan: Plan) -> Plan {
+  claim succeeds and json.is_copy(result, plan)
+
+  json.decode_saved<Plan>(json.encode(plan))
+}
+
+pub fn join_with_any_numbers(edit plan: Plan, id: Str, name: Str) {
+  // No number is used up by a refusal, or while an opened set of the group has a free order.
+  claim if not (can_join(old plan, id, name)
+      and (old plan).group(name) is some(group)
+      and group.study.is_full()) {
+    Numbers.next never called
+  }
+
+  // Only the numbers can keep a newcomer out of an open group.
+  claim if can_join(old plan, id, name) {
+    succeeds or fails Problem.bad_random_number(..) or fails OutOfNumbers
+  }
+
+  _ = plan.enroll(id, name, limit => Numbers.next(limit) else fail OutOfNumbers {})
+}
+
+pub spec fn can_join(plan: Plan, id: Text, name: Text) -> Bool {
+  plan.member(id) is none and plan.group(name) is some(group) and group.state() == :open
 }

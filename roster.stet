@@ -226,6 +226,7 @@ pub spec fn lists(people: [(Text, Entry)], entries: Map<Text, Entry>) -> Bool {
 pub spec fn changes_only(before: Roster, after: Roster, id: Text, entry: Entry) -> Bool {
   after.entries.get(id) == entry
     and others_are_unchanged(before, after, id)
+    and after.entries.keys() == before.entries.keys()
     and after.holders.size == before.holders.size
 }
 

@@ -28,3 +28,18 @@ pub proof fn entries_decide(one: Roster, other: Roster) {
 
   prove every slot in 0..one.holders.size { one.holders[slot] == other.holders[slot] }
 }
+
+// The same, going by the roster's own counts.
+pub proof fn count_active_and_completed(roster: Roster, slots: Int) {
+  require roster.holders.size <= slots
+
+  held = roster.active + roster.completed
+  claim held <= slots and (held == slots) == (roster.first_free == slots)
+
+  all = roster.entries.entry_list()
+  ids = all.filter(item => holds_a_place(item.value.status)).map(item => item.key)
+  prove roster.active == all.count(item => item.value.status == :active)
+  prove roster.completed == all.count(item => item.value.status == :completed)
+  prove ids.size == held
+  count_holders(roster, ids, slots)
+}
