@@ -35,7 +35,6 @@ pub fn Group.state(self) -> GroupState {
   claim (result == :done)
     == (@study.participants().count(person => person.status == :completed) == @quota)
 
-  proof roster_counts_people(@study)
   if @to_recruit() > 0 { return :open }
   if @study.roster.completed == @quota { :done } else { :waiting }
 }

@@ -66,7 +66,6 @@ pub Study is StandIn {
           and restored == study.roster
       }
     } by {
-      prove identical(restored.entries.entry_list(), study.roster.entries.entry_list())
       roster.entries_decide(restored, study.roster)
     }
 

@@ -124,8 +124,6 @@ proof fn finished_and_unfinished_are_all(study: Study, people: [Participant]) {
   )
   claim all_orders(study.sets).size == study.sets.size * study.set_size()
 
-  prove fit(people, study.sets)
-
   selection.count_all_orders(study.sets, study.set_size())
 
   places_agree_with_people(study.sets, people, (set, place) => has_finisher(people, set, place))

@@ -20,7 +20,6 @@ proof fn open_group_has_room(group: Group) {
   }
 
   roster_counts_people(study)
-  prove group.quota == group.quota / study.set_size() * study.set_size()
 }
 
 spec fn is_saved_heading(saved: SavedGroup, group: Group) -> Bool {
