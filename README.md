@@ -6,7 +6,9 @@ preceding condition are both balanced.
 Tasters judge a sample differently when it comes first, or follows something bitter. A *set* of
 orders built from a Williams square cancels both effects: each condition fills each position equally
 often, and directly follows each other condition equally often. The package hands out a set's orders
-as people enroll, reissues those that dropouts leave, and reports how far you are from balance.
+as people enroll, reissues those that dropouts and exclusions leave, and reports how far you are
+from balance. A [plan](#recruiting-to-a-plan) does that for each of several groups, up to their
+quotas.
 
 ## Start here
 
@@ -59,11 +61,12 @@ Finishing every opened set takes 1 more.
 |-|-|
 | `Study(conditions)` | Starts a study. It refuses an empty list, a blank name and a repeated name. |
 | `enroll(id, random_below)` | Gives a newcomer an order, and returns the `Participant`. It refuses an id that has ever enrolled. |
-| `complete(id)`, `abandon(id)` | Record that an active participant finished, or dropped out. Both are final. |
-| `participant(id)`, `participants()` | Return one participant or all, each with `id`, `status`, `set`, `place` and `order`. |
+| `complete(id)`, `abandon(id)` | Record that an active participant finished, or dropped out. Neither can be undone. |
+| `exclude(id, reason)` | Discards the result of someone who finished, and frees their place as dropping out does. They stay listed. It refuses anyone else, and a blank reason. |
+| `participant(id)`, `participants()` | Return one participant or all, each with `id`, `status`, `set`, `place` and `order`, and a `reason` if they were excluded. |
 | `set_size()` | The orders in a set: n for an even number n of conditions, and 2n for an odd one above 1. Plan to recruit a multiple of it. |
 | `conditions`, `sets` | The names, and the orders of each set that has been opened. |
-| `completed_set(set)` | Returns those who finished a set, or none while one of its orders is unfinished. |
+| `completed_set(set)` | Returns those who finished a set, or none while one of its orders is unfinished. An exclusion makes an order unfinished again. |
 | `report()` | Returns a `Report`, which prints as above. |
 | `json.encode(study)`, `json.decode_saved<Study>(text)` | Save a study and load it. A field that this version doesn't know is refused, where `json.decode` would drop it. |
 
@@ -75,8 +78,9 @@ characters count, so "cola" with a byte-order mark or a zero-width space is anot
 
 **A newcomer** gets the earliest free place, by set and then by place, whose order is *short*. Sets
 that have the same orders are pooled, and an order is short if fewer people in its pool hold it than
-hold some other. Those who are active and those who finished both hold an order. If no order is
-short, the newcomer gets the earliest free place, and if no place is free, a set is opened.
+hold some other. Those who are active hold an order, and so do those who finished, unless they were
+excluded. If no order is short, the newcomer gets the earliest free place, and if no place is free,
+a set is opened.
 
 **Random numbers** come from you. `random_below(limit)` has to return a number that's at least 0 and
 below `limit`, and it's called only when a set is opened. Pass `limit => Random.below(limit)` for
@@ -85,9 +89,10 @@ for ones that you can reproduce. If your closure fails, so does `enroll`. A save
 include your generator, so save `rng` with it, which `json.encode` can do. Starting from the same
 seed in each run would repeat the same sets.
 
-**A report** counts only those who finished. Its `position_counts[c][p]` is how many had condition c
-in position p, and `neighbor_counts[a][b]` is how many had b directly after a, where conditions are
-numbered as you listed them. It says what's missing in two ways:
+**A report** counts only those who finished and weren't excluded. If anyone was, its first line ends
+like `, 1 excluded`. Its `position_counts[c][p]` is how many had condition c in position p, and
+`neighbor_counts[a][b]` is how many had b directly after a, where conditions are numbered as you
+listed them. It says what's missing in two ways:
 
 - `completions_to_balance()` is 0 if the counts are balanced. Otherwise it's the fewest completions
   that would make whole sets of the finished orders, and `needed_orders` lists them. It takes just
@@ -96,7 +101,8 @@ numbered as you listed them. It says what's missing in two ways:
   that once it has happened, but doesn't foresee it.
 - `completions_to_finish` is how many orders of the opened sets are unfinished.
 
-**With nobody active, you can recruit by either number,** replacing anyone who drops out:
+**With nobody active, you can recruit by either number,** replacing anyone who drops out or is
+excluded:
 
 - Enroll `completions_to_balance()` people, together or one after another, and they get exactly the
   `needed_orders`. The study is balanced once they finish, though its sets may still have gaps.
@@ -105,9 +111,99 @@ numbered as you listed them. It says what's missing in two ways:
 
 While some are active, go by `completions_to_finish` less `active`.
 
+## Recruiting to a plan
+
+A plan has one or more *groups*, such as sites. Each has a *quota* of usable results, and is
+balanced by itself, with its own sets. This one wants two results from each of two sites:
+
+```stet
+import json
+import lab/counterbalance { Plan }
+
+fn welcome(edit plan: Plan, name: Str, site: Str) {
+  taster = plan.enroll(name, site, limit => Random.below(limit)) catch :group_is_waiting(_) {
+    Console.print("{name} is asked to come back later.")
+    return
+  }
+
+  Console.print("{name} tastes {taster.order.join(", ")}")
+}
+
+fn main() {
+  var plan = Plan(["cola", "tonic"], [("north", 2), ("south", 2)])
+  for name in ["Ann", "Bo", "Cy"] { welcome(edit plan, name, "north") }  // There's no room for Cy.
+  for name in ["Di", "Ed"] { welcome(edit plan, name, "south") }
+  for name in ["Ann", "Bo", "Di"] { plan.complete(name) }
+  plan.exclude("Bo", "failed attention check")
+  plan.abandon("Ed")
+
+  saved = json.encode(plan)  // Keep this overnight.
+
+  var resumed = json.decode_saved<Plan>(saved)
+  welcome(edit resumed, "Cy", "north")  // Cy gets Bo's order.
+  welcome(edit resumed, "Flo", "south")  // Flo gets Ed's.
+  for name in ["Cy", "Flo"] { resumed.complete(name) }
+  Console.print("{resumed.report()}")
+}
+```
+
+Its report ends up like this, with each group's two tables left out here:
+
+```text
+north: done, 2 of 2 completed, 0 to recruit
+
+2 completed, 0 active, 0 abandoned, 1 excluded
+
+…
+
+Balanced.
+
+south: done, 2 of 2 completed, 0 to recruit
+
+2 completed, 0 active, 1 abandoned
+
+…
+
+Balanced.
+
+In all: 4 of 4 completed, 0 to recruit
+```
+
+[demo/two_sites.stet](demo/two_sites.stet) is that program, with a seed.
+
+| Call | What it does |
+|-|-|
+| `Plan(conditions, groups)` | Starts a plan. Each group is `(name, quota)`, and there has to be at least one. |
+| `Plan.from_study(study, name, quota)` | Starts a plan whose first group is a study that's under way. Go on with the plan, since it doesn't see later changes to `study`. |
+| `add_group(name, quota)`, `set_quota(name, quota)` | Add a group, or change one's quota. |
+| `enroll(id, group, random_below)` | Gives a newcomer an order in that group, and returns the `Participant`. |
+| `complete(id)`, `abandon(id)`, `exclude(id, reason)` | Do what a study's do. An id enrolls once in the whole plan, so they need no group. |
+| `member(id)`, `members()` | Return one person, or all as they enrolled. Each has its `group`'s name and the `participant`. |
+| `group(name)`, `groups` | One group, or all as they were added. Each has `name`, `quota`, `state()`, `to_recruit()`, `report()` and a `study` that you can read, as in `study.sets` or `study.completed_set(0)`. |
+| `conditions`, `set_size()` | As in a study. |
+| `report()` | Returns a `PlanReport`. Each of its `groups` has `name`, `quota`, `state`, `to_recruit` and that group's own `report`. It also has the totals `quota`, `active`, `completed`, `abandoned`, `excluded` and `to_recruit`, and `is_done`. |
+| `json.encode(plan)`, `json.decode_saved<Plan>(text)` | Save a plan and load it. To go on from a saved study, load it as a `Study` and call `from_study`. |
+
+**Group names** are checked as condition names are, and looked up exactly as they were written.
+
+**A quota** is a positive multiple of `set_size()`, at most a billion. Any other is refused with
+`:bad_quota(quota, set_size)`. One that doesn't cover the sets that its group has opened is refused
+with `:quota_too_low`.
+
+**A group's number to recruit** is its quota, less those who are active or completed.
+
+| State | When | A newcomer |
+|-|-|-|
+| `:open` | There's someone to recruit. | Gets an order. |
+| `:waiting` | It's full, and someone is still active. | Is refused with `:group_is_waiting`. A place may soon be free. |
+| `:done` | As many are completed as its quota. | Is refused with `:group_is_done`, until an exclusion or a higher quota opens it again. |
+
+Before those, `enroll` refuses with `:unknown_group`, and then with `:already_enrolled`.
+
 ## What's proved
 
-For any number of conditions, any random numbers and any sequence of calls, as long as memory lasts:
+For any number of conditions, any random numbers and any sequence of calls, as long as memory lasts.
+Below, someone who was excluded no longer counts as having finished.
 
 **Orders**
 
@@ -117,19 +213,22 @@ For any number of conditions, any random numbers and any sequence of calls, as l
 - Nobody sees a condition twice: an order has each condition once, and an id can't enroll again.
   Any new id is accepted, if the random numbers are in range.
 - A newcomer gets the earliest free place whose order is short, or the earliest free place if no
-  order is short. A set is opened just when no place is free, so every dropout's order is reissued
-  first. A place that nobody has had waits for that too, unless its order is short.
-- Apart from dropouts, no two participants have the same place in a set. Enrolling, finishing or
-  dropping out changes nobody else's order or status, and a refused call changes nothing.
-  `participants()` lists everyone once, in the order that they enrolled.
+  order is short. A set is opened just when no place is free, so every order that a dropout or an
+  exclusion freed is reissued first. A place that nobody has had waits for that too, unless its
+  order is short.
+- No two participants who are active or completed have the same place in a set. Enrolling,
+  finishing, dropping out or being excluded changes nobody else's order or status, and a refused
+  call changes nothing. `participants()` lists everyone once, in the order that they enrolled.
+- An exclusion is accepted just for someone who finished, with a reason that isn't blank. They keep
+  their order and the reason as written, and can't enroll, finish or drop out afterward.
 - No random number is asked for while an opened set has a free order, or for an id that's refused.
 - The shuffle is fair: each arrangement comes from exactly one sequence of numbers. That a new set
   shuffles both its conditions and its orders, with your numbers, is only tested.
 
 **Reports**
 
-- `position_counts`, `neighbor_counts`, `is_balanced`, `active`, `completed` and `abandoned` are
-  exact.
+- `position_counts`, `neighbor_counts`, `is_balanced`, `active`, `completed`, `abandoned` and
+  `excluded` are exact.
 - `completions_to_finish` is the number of unfinished orders in the opened sets, and finishing them
   restores balance. While it's above `active`, each newcomer closes that gap by one without raising
   it. Each completion takes one off both, and at 0 the study is balanced.
@@ -137,32 +236,52 @@ For any number of conditions, any random numbers and any sequence of calls, as l
   unfinished, and the list is empty just when the study is balanced. `completions_to_balance()` is
   its length. It isn't always the shortest such list (see "Only tested").
 
+**Plans**
+
+- A group never has more people active or completed than its quota. One that's done is balanced.
+- A group's number to recruit and its state are exact, in a report too. A plan's report has each
+  group's own report, and its totals are their sums.
+- Nobody gets a second order, in any group. `members()` lists everyone once, as they enrolled.
+- Each group keeps the rules above for which place goes next and when a set is opened. Enrolling,
+  finishing, dropping out, excluding or changing a quota changes no other group.
+- A newcomer is refused for an unknown group, then for a used id, and then for a group that's
+  waiting or done, each with its own `Problem`. Those refusals ask for no random number. Nothing
+  else keeps a newcomer out, except random numbers that fail or are refused.
+- A quota is accepted just when it's allowed and covers its group's opened sets, and a group just
+  when its name is neither blank nor repeated, too. A study becomes a group unchanged.
+- A call that's refused changes nothing.
+
 **Saving**
 
 - Every study that `json.encode` saves is read back unchanged, with its participants in the same
   sequence, by `json.decode_saved`, `json.decode` and `json.try_decode`. So loading never changes
   which order goes next.
 - A study that loads has the sets and the participants that were read, and keeps the rules above.
+- Every plan that `json.encode` saves is read back unchanged by `json.decode_saved` and
+  `json.try_decode`, reasons included. A plan that loads keeps the rules above.
 
 **Conditions**
 
 - A list is accepted just when it isn't empty, and no name is blank or repeated. Which names count
-  as blank or as repeats is left to `unicode.name_key`, and only tested.
+  as blank or as repeats is left to `unicode.name_key`, and only tested. So it is for group names,
+  and for which reasons are blank.
 
 **Panics**
 
 - In the package's own code, no index is out of range, nothing is divided by zero, and no arithmetic
-  overflows, apart from three counters that go up by one and would have to reach 2^63.
+  overflows, apart from five counters that go up by one and would have to reach 2^63.
 
 The proofs take the claims of Stet's own libraries as given.
 
 **Checked at run time:**
 
 - Each random number's range.
-- A saved study as it's loaded, which is refused if a set is unbalanced or two people hold one place.
+- A saved study as it's loaded, which is refused if a set is unbalanced or two people hold one
+  place. Each group of a saved plan is checked in that way, and so are its names, its quotas and
+  that no id is listed twice.
 - A `Report` that you build or edit yourself. Each table has to have a row for each condition, and
   the line that breaks that panics. Nothing else about such a report is checked.
-- Those three counters, and two calls of `panic` that only a bug could reach.
+- Those five counters, and two calls of `panic` that only a bug could reach.
 
 **Only tested:**
 
@@ -173,6 +292,9 @@ The proofs take the claims of Stet's own libraries as given.
   of 2 conditions, two of 3 and two of 4. It can be false in a larger study of 4 or more.
 - That each place in a set gets every order equally often: over every draw for 1 to 4 conditions,
   and over every shuffle of the conditions for 5 to 7.
-- The printed report, and which `Problem` a refused call gives.
+- That a group's recruits get its `needed_orders`, and that a plan agrees with separate studies that
+  are given the same random numbers.
+- The printed reports, and which `Problem` a refused call gives, apart from a plan's `enroll`.
 - Size: test/large.stet enrolls 100,000 people with 12 conditions, replaces a fifth of them, and
-  reports, saves and loads, in about a second.
+  reports, saves and loads, in about a second. test/large_plan.stet does the like for plans, where
+  enrolling and finishing 100,000 people takes about 0.15 s in 1 group, in 1,000 or in 50,000.

@@ -5,6 +5,8 @@
 //     ann = study.enroll("ann", limit => Random.below(limit))
 //     Console.print(ann.order.join(", "))
 //     study.complete("ann")
+//
+// A `Plan` does that for each of several groups, up to their quotas.
 
 pub module
 
