@@ -1,7 +1,11 @@
 # Notes
 
 ## Open questions
-None.
+- What should reinstating do once the person's place has gone to a replacement? The ticket doesn't
+  say. Two holders would break rules 5 and 11, the replacement can't lose the place (rule 5), and
+  the person can't get another (rule 13). So it's refused, as `:place_taken`, for as long as the
+  replacement is active or completed. That's so even if the same order is free in another set, or
+  the group has room.
 
 ## Rules that must always hold
 1. In every completed set, each condition fills each position equally often.
@@ -11,7 +15,7 @@ None.
 4. An order that a dropout or an exclusion freed is reissued before a new set is opened.
 5. An order of a set has one holder at a time, and is taken away only from someone who dropped out
    or was excluded.
-6. A report counts exactly the participants who finished and weren't excluded. The completions that
+6. A report counts exactly the participants who finished and aren't excluded. The completions that
    it asks for are of orders that are still unfinished, and do restore balance.
 7. A call that is refused changes nothing.
 8. A study or a plan that was saved loads again, unchanged, and the same order comes next.
@@ -20,7 +24,10 @@ None.
    together or one after another, and if one drops out and is replaced.
 10. Each group of a plan keeps those rules by itself, whatever is free or short in another.
 11. A group never has more people active or completed than its quota.
-12. A group that's done is balanced, leaving out those who were excluded.
+12. A group that's done is balanced, leaving out those who are excluded.
+13. Someone who's reinstated has the very order that they were first given, at its set and place.
+14. Reinstating someone straight after their dropout or exclusion leaves everything as it was before
+    the mistake.
 
 ## Other rules
 - A short order that nobody has had goes before a freed one that isn't short.
@@ -29,7 +36,11 @@ None.
   different orders, both for which are short and for `needed_orders`, so that rule 9 holds.
 - A report gives two numbers. The number to balance is the fewest completions that make whole sets,
   and needn't be the true fewest: with four conditions it may be 13 where 1 would do.
-- Only someone who finished can be excluded. That's final, and so is its reason.
+- Only someone who finished can be excluded. To change the reason, reinstate and exclude them again.
+- A place that's free again, because the replacement dropped out or was excluded too, goes to
+  whichever of its former holders is reinstated first. So in a saved study, the one who holds a
+  place needn't be the last who was given it.
+- Someone can be reinstated even if their order isn't short, so a balanced study may stop being so.
 - A reason is blank just when a condition name would be. If both the id and the reason are wrong,
   the refusal is about the id.
 - A set is opened when every order is held, without waiting for the holders to finish.
@@ -38,8 +49,8 @@ None.
   as repeats. They're kept as they were written. Invisible characters count, so "cola" with a
   zero-width space is a second condition beside "cola", and a zero-width space alone isn't blank.
 - One condition is allowed, and its set has one order.
-- A study in which nobody has finished counts as balanced. What someone who dropped out or was
-  excluded saw is never counted.
+- A study in which nobody has finished counts as balanced. What someone saw isn't counted while
+  they're a dropout or excluded.
 - For `needed_orders`, sets that have the same orders are pooled, so AB from one set and BA from the
   next balance each other. A set of which nothing is finished needs nothing.
 - A printed report shows a control character in a name, such as a line ending, as U+FFFD.
