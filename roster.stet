@@ -59,8 +59,8 @@ pub fn Roster.new() -> Roster {
   Roster { entries: Map(), holders: [], first_free: 0, active: 0, completed: 0 }
 }
 
-// Rebuilds a roster from its entries. Returns none if someone is listed twice, has a slot that
-// was already taken or was reached by skipping another, or has a reason that doesn't fit.
+// Rebuilds a roster from its entries. Returns none if someone is listed twice, holds a slot that
+// another holds, has one that was reached by skipping another, or has a reason that doesn't fit.
 pub fn Roster.restore(people: [(Text, Entry)]) -> Roster? {
   claim (result is not none)
     == (people.all_distinct(person => person.0)
@@ -91,8 +91,11 @@ pub fn Roster.restore(people: [(Text, Entry)]) -> Roster? {
 
     if entries.has(id) or entry.slot > holders.size or not has_fitting_reason(entry) { return none }
     if entry.slot == holders.size { holders.push(none) }
-    if holders[entry.slot] is not none { return none }
-    if holds_a_place(entry.status) { holders[entry.slot] = id }
+    if holds_a_place(entry.status) {
+      if holders[entry.slot] is not none { return none }
+      holders[entry.slot] = id
+    }
+
     entries[id] = entry
   }
 
@@ -204,13 +207,15 @@ pub spec fn Roster.is_finished(self, slot: Int) -> Bool {
     and entry.status == :completed
 }
 
-// In the order that people enrolled, no slot is skipped, and one is handed out again only if those
-// who had it before have dropped out or been excluded.
+// In the order that people enrolled, no slot is skipped. Of those who were given the same one, at
+// most one holds it, who needn't be the last.
 pub spec fn is_history(entries: [Entry]) -> Bool {
   every later, entry in entries {
     (entry.slot == 0 or any earlier in 0..later { entries[earlier].slot + 1 == entry.slot })
       and every earlier in 0..later {
-        entries[earlier].slot != entry.slot or not holds_a_place(entries[earlier].status)
+        entries[earlier].slot != entry.slot
+          or not holds_a_place(entries[earlier].status)
+          or not holds_a_place(entry.status)
       }
   }
 }

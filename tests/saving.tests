@@ -37,6 +37,24 @@ test "a saved study that breaks a rule is refused" {
   expect json.decode_saved<Study>(saved.replace(good, bad)) fails json.Error { .. }
 }
 
+test "a place that two people were given loads if at most one of them holds it, whichever that is" {
+  statuses: List<Text> = [`"active"`, `"completed"`, `"abandoned"`, `"excluded","reason":"late"`]
+  (first, second) = (each(0..4), each(0..4))
+  text = `{"conditions":["A"],"sets":[[["A"]]],"participants":[`
+    + `{"id":"ann","set":0,"place":0,"status":`
+    + statuses[first]
+    + "},"
+    + `{"id":"bo","set":0,"place":0,"status":`
+    + statuses[second]
+    + "}]}"
+  if first < 2 and second < 2 {
+    expect json.decode_saved<Study>(text) fails json.Error { .. }
+  } else {
+    var study = json.decode_saved<Study>(text)
+    expect study.enroll("cy", _ => 0).set == if first < 2 or second < 2 { 1 } else { 0 }
+  }
+}
+
 test "a saved study in which someone skipped to a later set is refused" {
   set = `[["A","B"],["B","A"]]`
   text = `{"conditions":["A","B"],"sets":[`
