@@ -204,6 +204,14 @@ pub fn Study.exclude(edit self, id: Str, reason: Str) fails Problem {
   @vacancies.set_held(@roster.entries[id].slot, false)
 }
 
+// Takes back a dropout or an exclusion, so that the person is active or completed again, with the
+// order that they were given. It's refused while someone else holds their place.
+pub fn Study.reinstate(edit self, id: Str) -> Participant fails Problem {
+  @roster.reinstate(id)
+  @vacancies.set_held(@roster.entries[id].slot, true)
+  @describe(id, @roster.entries[id])
+}
+
 pub fn Study.participant(self, id: Str) -> Participant? {
   @describe(id, try @roster.entries.get(id))
 }

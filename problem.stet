@@ -11,6 +11,8 @@ pub type Problem =
   | already_excluded(id: Text)
   | still_active(id: Text)
   | blank_reason
+  | already_active(id: Text)
+  | place_taken(id: Text, holder: Text)
   | no_groups
   | blank_group
   | repeated_group(name: Text)
@@ -35,6 +37,8 @@ pub Problem is Shown {
       :already_excluded(id) => "participant {id} has already been excluded"
       :still_active(id) => "participant {id} hasn't finished"
       :blank_reason => "an exclusion needs a reason"
+      :already_active(id) => "participant {id} is already active"
+      :place_taken(id, holder) => "participant {id}'s place has gone to {holder}"
       :no_groups => "a plan needs at least one group"
       :blank_group => "a group needs a name"
       :repeated_group(name) => "group {name} is listed twice"

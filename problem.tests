@@ -12,6 +12,8 @@ test message {
   :already_excluded("ann")    => "participant ann has already been excluded"
   :still_active("ann")        => "participant ann hasn't finished"
   :blank_reason               => "an exclusion needs a reason"
+  :already_active("ann")      => "participant ann is already active"
+  :place_taken("ann", "bo")   => "participant ann's place has gone to bo"
   :no_groups                  => "a plan needs at least one group"
   :blank_group                => "a group needs a name"
   :repeated_group("north")    => "group north is listed twice"

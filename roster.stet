@@ -156,7 +156,25 @@ pub fn Roster.exclude(edit self, id: Str, reason: Str) fails Problem {
   @release(id, Entry { slot, status: :excluded, reason })
 }
 
-// Gives a holder their last entry, and frees their slot.
+// Takes back a dropout or an exclusion, unless someone else holds the slot by now.
+pub fn Roster.reinstate(edit self, id: Str) fails Problem {
+  entry = @entries.get(id) else fail :not_enrolled(id)
+  slot = entry.slot
+  status: Status = match entry.status {
+    :active => fail :already_active(id)
+    :completed => fail :already_completed(id)
+    :abandoned => :active
+    :excluded => :completed
+  }
+
+  if @holders[slot] is some(holder) { fail :place_taken(id, holder) }
+  @entries[id] = Entry { slot, status }
+  if status == :active { @active += 1 } else { @completed += 1 }
+  @holders[slot] = id
+  while @first_free < @holders.size and @holders[@first_free] is not none { @first_free += 1 }
+}
+
+// Gives a holder an entry that holds no place, and frees their slot.
 fn Roster.release(edit self, id: Str, take entry: Entry) {
   proved require @entries.get(id) is some(held)
     and holds_a_place(held.status)

@@ -1,0 +1,119 @@
+// A dropout or an exclusion can be taken back, so long as the person's place is free.
+
+import counterbalance { Participant, Study }
+import json
+
+// Enrolls p1, p2 and so on, in sets that are all AB, BA.
+fn study_of(count: Int) -> Study {
+  var study = Study(["A", "B"])
+  for number in 1..=count { _ = join(edit study, "p{number}") }
+  study
+}
+
+fn finished_study_of(count: Int) -> Study {
+  var study = study_of(count)
+  for number in 1..=count { study.complete("p{number}") }
+  study
+}
+
+// Enrolls someone, and returns their set, place and order.
+fn join(edit study: Study, id: Str) -> (Int, Int, Text) {
+  newcomer = study.enroll(id, limit => limit - 1)
+  (newcomer.set, newcomer.place, newcomer.order.join(""))
+}
+
+// An active participant drops out, or finishes and is excluded.
+fn lose(edit study: Study, id: Str, is_excluded: Bool) {
+  if is_excluded {
+    study.complete(id)
+    study.exclude(id, "had a cold")
+  } else {
+    study.abandon(id)
+  }
+}
+
+test "a dropout who's reinstated is active again, and their place is no longer free" {
+  var study = study_of(2)
+  study.abandon("p1")
+  expect study.reinstate("p1")
+    == Participant { id: "p1", status: :active, set: 0, place: 0, order: ["A", "B"] }
+  expect "{study.report()}".starts_with("0 completed, 2 active, 0 abandoned\n")
+  expect join(edit study, "p3") == (1, 0, "AB")
+  expect study.participants().map(person => person.id) == ["p1", "p2", "p3"]
+}
+
+test "an exclusion that's taken back leaves no trace, and can be made again" {
+  var study = finished_study_of(2)
+  saved = json.encode(study)
+  study.exclude("p1", "failed attention check")
+  expect study.reinstate("p1")
+    == Participant { id: "p1", status: :completed, set: 0, place: 0, order: ["A", "B"] }
+  expect "{study.report()}".starts_with("2 completed, 0 active, 0 abandoned\n")
+  expect study.report().is_balanced
+  expect study.completed_set(0) is some(people) and people.map(person => person.id) == ["p1", "p2"]
+  expect json.encode(study) == saved and study == finished_study_of(2)
+
+  study.exclude("p1", "had a cold")
+  expect study.participant("p1")?.reason == "had a cold"
+}
+
+test "an order that was short stops being so when its holder is reinstated" {
+  var study = finished_study_of(6)
+  for id in ["p1", "p4", "p6"] { study.exclude(id, "had a cold") }
+  expect study.report().needed_orders == [["B", "A"]]
+  _ = study.reinstate("p6")
+  expect study.report().is_balanced
+  expect "{study.report()}".starts_with("4 completed, 0 active, 0 abandoned, 2 excluded\n")
+  expect join(edit study, "p7") == (0, 0, "AB")
+}
+
+test "only someone who dropped out or was excluded can be reinstated, as often as that happens" {
+  var study = study_of(2)
+  study.complete("p2")
+  before = copy study
+  expect study.reinstate("p1") fails :already_active("p1")
+  expect study.reinstate("p2") fails :already_completed("p2")
+  expect study.reinstate("p9") fails :not_enrolled("p9")
+  expect study == before
+
+  study.abandon("p1")
+  _ = study.reinstate("p1")
+  expect study.reinstate("p1") fails :already_active("p1")
+  expect join(edit study, "p1") fails :already_enrolled("p1")
+  study.abandon("p1")
+  _ = study.reinstate("p1")
+  study.complete("p1")
+  expect study.report().is_balanced and study == finished_study_of(2)
+}
+
+test "nobody is reinstated while their replacement is active or completed" {
+  var study = study_of(2)
+  lose(edit study, "p1", each(false, true))
+  expect join(edit study, "p3") == (0, 0, "AB")
+  if each(false, true) { study.complete("p3") }
+  before = copy study
+  expect study.reinstate("p1") fails :place_taken("p1", "p3")
+  expect study == before
+}
+
+test "nobody is moved to another set, even if it has their order free" {
+  var study = study_of(4)
+  study.abandon("p1")
+  expect join(edit study, "p5") == (0, 0, "AB")
+  study.abandon("p3")
+  expect study.reinstate("p1") fails :place_taken("p1", "p5")
+}
+
+test "a place that's free again goes to whichever of its former holders is reinstated first" {
+  var study = study_of(2)
+  lose(edit study, "p1", each(false, true))
+  expect join(edit study, "p3") == (0, 0, "AB")
+  lose(edit study, "p3", each(false, true))
+  (first, second) = each(("p1", "p3"), ("p3", "p1"))
+  expect study.reinstate(first).order == ["A", "B"]
+
+  var loaded = json.decode_saved<Study>(json.encode(study))
+  expect loaded == study and loaded.participants() == study.participants()
+  expect loaded.reinstate(second) fails :place_taken(second, first)
+  expect join(edit loaded, "p4") == (1, 0, "AB")
+}
