@@ -171,7 +171,7 @@ pub fn Plan.enroll<E>(
   newcomer
 }
 
-// These three do what a study's do, in the person's group.
+// These four do what a study's do, in the person's group.
 pub fn Plan.complete(edit self, id: Str) fails Problem {
   claim is_passed_on(
     old self,
@@ -206,6 +206,10 @@ pub fn Plan.exclude(edit self, id: Str, reason: Str) fails Problem {
   )
 
   @groups[@number_for(id)].study.exclude(id, reason)
+}
+
+pub fn Plan.reinstate(edit self, id: Str) -> Participant fails Problem {
+  @groups[@number_for(id)].study.reinstate(id)
 }
 
 pub fn Plan.member(self, id: Str) -> Member? { @describe(id, try @enrolled.get(id)) }
