@@ -119,6 +119,7 @@ type Step =
   | complete(u8)
   | abandon(u8)
   | exclude(u8)
+  | reinstate(u8)
   | enroll_again(u8)
   | complete_all
 
@@ -172,6 +173,24 @@ fn exclude(edit study: Study, edit person: Participant) {
   if not is_refused { person = Participant { ..person, status: :excluded, reason } }
 }
 
+fn reinstate(edit study: Study, edit people: List<Participant>, at: Int) {
+  Participant { id, status, set, place, .. } = copy people[at]
+  holder = people.first_where(
+    other => other.set == set and other.place == place and other.status is :active | :completed
+  )
+  if status == :active {
+    expect study.reinstate(id) fails :already_active(id)
+  } else if status == :completed {
+    expect study.reinstate(id) fails :already_completed(id)
+  } else if holder is some(replacement) {
+    expect study.reinstate(id) fails :place_taken(id, replacement.id)
+  } else {
+    people[at].status = if status == :abandoned { :active } else { :completed }
+    people[at].reason = none
+    expect study.reinstate(id) == people[at]
+  }
+}
+
 test "a study agrees with a plain list of people" (
   count: ConditionCount,
   seed: u8,
@@ -188,6 +207,9 @@ test "a study agrees with a plain list of people" (
         end(edit study, edit people[at], :abandoned)
       }
       :exclude(pick) => if picked(people, pick) is some(at) { exclude(edit study, edit people[at]) }
+      :reinstate(pick) => if picked(people, pick) is some(at) {
+        reinstate(edit study, edit people, at)
+      }
       :enroll_again(pick) => if picked(people, pick) is some(at) {
         expect study.enroll(people[at].id, limit => rng.below(limit)) fails :already_enrolled(_)
       }
@@ -216,6 +238,7 @@ test "newcomers get the model's places, after any share of a larger study drops 
   seed: u8,
   dropout_chances: [u8; 3],
   exclusion_chance: u8,
+  reinstatement_chance: u8,
 ) {
   var study = Study(names(count)), people = List<Participant>(), rng = random.new(seed)
   for chance in dropout_chances {
@@ -226,11 +249,41 @@ test "newcomers get the model's places, after any share of a larger study drops 
       if rng.below(256) < exclusion_chance { exclude(edit study, edit person) }
     }
 
+    for at in 0..people.size {
+      if rng.below(512) < reinstatement_chance { reinstate(edit study, edit people, at) }
+    }
+
     if rng.below(2) == 0 { study = json.decode_saved<Study>(json.encode(study)) }
   }
 
   check_report(study, people)
   for _ in 0..20 { enroll(edit study, edit people, edit rng) }
+}
+
+test "a mistake that's taken back at once leaves a study as it was, whatever came before" (
+  count: ConditionCount,
+  seed: u8,
+) {
+  var study = Study(names(count)), people = List<Participant>(), rng = random.new(seed)
+  for _ in 0..30 {
+    enroll(edit study, edit people, edit rng)
+    end(edit study, edit people[rng.below(people.size)], :completed)
+    end(edit study, edit people[rng.below(people.size)], :abandoned)
+    exclude(edit study, edit people[rng.below(people.size)])
+    reinstate(edit study, edit people, rng.below(people.size))
+  }
+
+  before = copy study
+  for person in people {
+    match person.status {
+      :active => study.abandon(person.id)
+      :completed => study.exclude(person.id, "scored wrongly")
+      :abandoned | :excluded => continue
+    }
+
+    expect study.reinstate(person.id) == person
+    expect study == before and study.participants() == people
+  }
 }
 
 test "a report pools the sets that have the same orders, however they were shuffled" {

@@ -69,6 +69,16 @@ fn end(edit plan: Plan, edit model: Model, at: Int, ending: Ending) {
   expect refusals.is_empty() or (refusals is [one, other] and one == other)
 }
 
+fn reinstate(edit plan: Plan, edit model: Model, at: Int) {
+  (id, number) = model.arrivals[at]
+  person = model.sites[number].study.reinstate(id) catch problem {
+    expect plan.reinstate(id) fails problem
+    return
+  }
+
+  expect plan.reinstate(id) == person
+}
+
 fn set_quota(edit plan: Plan, edit site: Site, quota: Int) {
   size = site.study.set_size()
   if quota <= 0 or quota % size != 0 {
@@ -115,6 +125,7 @@ type Step =
   | enroll(u8, Crowd)
   | enroll_again(u8, u8)
   | end(u8, Ending)
+  | reinstate(u8)
   | complete_all
   | add_group
   | set_quota(u8, NewQuota)
@@ -130,6 +141,7 @@ fn take_step(edit plan: Plan, edit model: Model, step: Step, edit rng: random.Rn
       enroll(edit plan, edit model, "p{Int(pick) % people}", Int(site) % sites, edit rng)
     }
     :end(pick, ending) => if people > 0 { end(edit plan, edit model, Int(pick) % people, ending) }
+    :reinstate(pick) => if people > 0 { reinstate(edit plan, edit model, Int(pick) % people) }
     :complete_all => for at in 0..people { end(edit plan, edit model, at, :complete) }
     :add_group => {
       plan.add_group("site {sites}", plan.set_size())

@@ -162,6 +162,7 @@ test "recruits get just the orders that a report lists, however they come and go
   seed: u8,
   waves: [Wave; 3],
   exclusion_chance: u8,
+  reinstatement_chance: u8,
   events: List<Event>,
 ) {
   var study = Study(List.filled_by(count, number => "c{number}")), rng = random.new(seed)
@@ -175,6 +176,13 @@ test "recruits get just the orders that a report lists, however they come and go
     for person in study.participants() {
       if person.status == :completed and rng.below(256) < exclusion_chance {
         study.exclude(person.id, "had a cold")
+      }
+    }
+
+    for person in study.participants() {
+      if person.status is :abandoned | :excluded and rng.below(512) < reinstatement_chance {
+        back = study.reinstate(person.id) catch :place_taken(..) { continue }
+        if back.status == :active { study.complete(back.id) }
       }
     }
   }
