@@ -4,6 +4,7 @@
 part proofs/roster
 
 import unicode
+import ./min_list { MinList, blank }
 import ./problem { Problem }
 
 pub type Status = active | completed | abandoned | excluded
@@ -22,6 +23,8 @@ pub type Roster {
   pub readonly entries: Map<Text, Entry>,
   // For each slot that has been handed out, who has it now. It's none while the slot is free.
   pub readonly holders: List<Text?>,
+  // Each of those slots, or a blank if it's held, so that the first free one takes no search.
+  free: MinList,
   pub readonly first_free: Size,
   pub readonly active: Size,
   pub readonly completed: Size,
@@ -50,13 +53,15 @@ pub type Roster {
     any _, entry in @entries { entry.slot == slot }
   }
 
+  claim lists_free_slots(@free.items(), @holders)
+
   // `first_free` is the lowest slot that's free.
   claim @first_free <= @holders.size
     and (every slot in 0..@first_free { @holders[slot] is not none })
     and (@first_free == @holders.size or @holders[@first_free] is none)
 
 pub fn Roster.new() -> Roster {
-  Roster { entries: Map(), holders: [], first_free: 0, active: 0, completed: 0 }
+  Roster { entries: Map(), holders: [], free: MinList(), first_free: 0, active: 0, completed: 0 }
 }
 
 // Rebuilds a roster from its entries. Returns none if someone is listed twice, holds a slot that
@@ -99,10 +104,18 @@ pub fn Roster.restore(people: [(Text, Entry)]) -> Roster? {
     entries[id] = entry
   }
 
+  var free = MinList()
+  for slot, holder in holders {
+    invariant lists_free_slots(free.items(), holders[..slot])
+
+    free.push(if holder is none { slot } else { blank })
+  }
+
   Roster {
     entries,
     holders,
-    first_free: holders.find_where(holder => holder is none) else holders.size,
+    free,
+    first_free: min(free.lowest(), holders.size),
     active: entries.count((_, entry) => entry.status == :active),
     completed: entries.count((_, entry) => entry.status == :completed),
   }
@@ -124,8 +137,15 @@ pub fn Roster.enroll(edit self, id: Str, slot: Size) {
 
   @entries[id] = Entry { slot, status: :active }
   @active += 1
-  if slot == @holders.size { @holders.push(id) } else { @holders[slot] = id }
-  while @first_free < @holders.size and @holders[@first_free] is not none { @first_free += 1 }
+  if slot == @holders.size {
+    @holders.push(id)
+    @free.push(blank)
+  } else {
+    @holders[slot] = id
+    @free.set(slot, blank)
+  }
+
+  @first_free = min(@free.lowest(), @holders.size)
 }
 
 pub fn Roster.complete(edit self, id: Str) fails Problem {
@@ -171,7 +191,8 @@ pub fn Roster.reinstate(edit self, id: Str) fails Problem {
   @entries[id] = Entry { slot, status }
   if status == :active { @active += 1 } else { @completed += 1 }
   @holders[slot] = id
-  while @first_free < @holders.size and @holders[@first_free] is not none { @first_free += 1 }
+  @free.set(slot, blank)
+  @first_free = min(@free.lowest(), @holders.size)
 }
 
 // Gives a holder an entry that holds no place, and frees their slot.
@@ -185,6 +206,7 @@ fn Roster.release(edit self, id: Str, take entry: Entry) {
 
   if @entries[id].status == :active { @active -= 1 } else { @completed -= 1 }
   @holders[entry.slot] = none
+  @free.set(entry.slot, entry.slot)
   @first_free = min(@first_free, entry.slot)
   @entries[id] = entry
 }
@@ -235,6 +257,12 @@ pub spec fn is_history(entries: [Entry]) -> Bool {
           or not holds_a_place(entries[earlier].status)
           or not holds_a_place(entry.status)
       }
+  }
+}
+
+spec fn lists_free_slots(free: [Int], holders: [Text?]) -> Bool {
+  free.size == holders.size and every slot, holder in holders {
+    free[slot] == if holder is none { slot } else { blank }
   }
 }
 

@@ -27,6 +27,8 @@ pub proof fn entries_decide(one: Roster, other: Roster) {
   claim one == other
 
   prove every slot in 0..one.holders.size { one.holders[slot] == other.holders[slot] }
+
+  min_list.items_decide(one.free, other.free)
 }
 
 // The same, going by the roster's own counts.

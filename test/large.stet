@@ -70,10 +70,39 @@ fn replace_a_fifth(condition_count: Int, enrollments: Int) {
   )
 }
 
+// Everyone is marked as a dropout, and later excluded, by mistake. Each is taken back at once,
+// which mustn't take a search for the next free place.
+fn take_back_mistakes(condition_count: Int, enrollments: Int) {
+  start = Clock.monotonic()
+  var study = Study(List.filled_by(condition_count, number => "sample {number}"))
+  var rng = random.new(3)
+  for number in 0..enrollments { _ = study.enroll("{number}", limit => rng.below(limit)) }
+  enrolling = Clock.monotonic() - start
+
+  var faultless = copy study
+  for number in 0..enrollments {
+    id = "{number}"
+    study.abandon(id)
+    study.complete(study.reinstate(id).id)
+    study.exclude(id, "scored wrongly")
+    _ = study.reinstate(id)
+    faultless.complete(id)
+  }
+
+  in_all = Clock.monotonic() - start
+  if study != faultless { fail Wrong { what: "a mistake left a trace" } }
+
+  // The margin is for a busy machine.
+  if in_all > enrolling * 20 + 2s { fail Wrong { what: "reinstating is slow" } }
+  Console.print("{condition_count} conditions, {enrollments} reinstated twice: {in_all}")
+}
+
 fn main() {
   run(2, 100_000)
   run(12, 100_000)
   run(301, 2_000)
   replace_a_fifth(2, 100_000)
   replace_a_fifth(12, 100_000)
+  take_back_mistakes(2, 100_000)
+  take_back_mistakes(12, 100_000)
 }

@@ -35,6 +35,11 @@ fn run(condition_count: Int, group_count: Int) -> Duration {
   }
 
   for number in 0..people by 7 { plan.exclude("{number}", "failed attention check") }
+  for number in 1..people by 7 {
+    plan.exclude("{number}", "scored wrongly")
+    _ = plan.reinstate("{number}")
+  }
+
   loaded = json.decode_saved<Plan>(json.encode(plan))
   if loaded != plan or loaded.members() != plan.members() {
     fail Wrong { what: "it doesn't read back" }
