@@ -207,6 +207,24 @@ pub fn Study.exclude(edit self, id: Str, reason: Str) fails Problem {
 // Takes back a dropout or an exclusion, so that the person is active or completed again, with the
 // order that they were given. It's refused while someone else holds their place.
 pub fn Study.reinstate(edit self, id: Str) -> Participant fails Problem {
+  claim reinstates_only(old self, self, id, succeeds)
+  claim if succeeds { @participant(id) == result }
+  claim if succeeds {
+    @participants() == with_status(old @participants(), id, result.status, none)
+  }
+
+  // A refusal says why.
+  claim if (old self).participant(id) is some(person) {
+    match person.status {
+      :active => fails Problem.already_active(_)
+      :completed => fails Problem.already_completed(_)
+      :abandoned | :excluded => succeeds or fails Problem.place_taken(..)
+    }
+  } else {
+    fails Problem.not_enrolled(_)
+  }
+
+  proof if @participant(id) is some(person) { slot_is_held(self, person.set, person.place) }
   @roster.reinstate(id)
   @vacancies.set_held(@roster.entries[id].slot, true)
   @describe(id, @roster.entries[id])
@@ -557,6 +575,20 @@ pub spec fn excludes_only(
       and person.status == :completed
       and not roster.is_blank(reason) {
     succeeded and changes_only(before, after, Participant { ..person, status: :excluded, reason })
+  } else {
+    not succeeded and identical(after, before)
+  }
+}
+
+// A dropout is active again, or someone who was excluded is completed again with no reason, and
+// nothing else changes. For anyone else, or if their place is held, the call is refused and changes
+// nothing.
+pub spec fn reinstates_only(before: Study, after: Study, id: Text, succeeded: Bool) -> Bool {
+  if before.participant(id) is some(person)
+      and (person.status == :abandoned or person.status == :excluded)
+      and not before.is_held(person.set, person.place) {
+    status: Status = if person.status == :abandoned { :active } else { :completed }
+    succeeded and changes_only(before, after, Participant { ..person, status, reason: none })
   } else {
     not succeeded and identical(after, before)
   }

@@ -209,6 +209,15 @@ pub fn Plan.exclude(edit self, id: Str, reason: Str) fails Problem {
 }
 
 pub fn Plan.reinstate(edit self, id: Str) -> Participant fails Problem {
+  claim is_passed_on(
+    old self,
+    self,
+    id,
+    succeeds,
+    (before, after) => reinstates_only(before, after, id, succeeds),
+  )
+  claim if succeeds { @member(id) is some(member) and member.participant == result }
+
   @groups[@number_for(id)].study.reinstate(id)
 }
 

@@ -178,6 +178,17 @@ pub fn Roster.exclude(edit self, id: Str, reason: Str) fails Problem {
 
 // Takes back a dropout or an exclusion, unless someone else holds the slot by now.
 pub fn Roster.reinstate(edit self, id: Str) fails Problem {
+  claim if (old self).entries.get(id) is some(was)
+      and not holds_a_place(was.status)
+      and (old @holders)[was.slot] is none {
+    succeeds and changes_only(old self, self, id, Entry {
+      slot: was.slot,
+      status: status_before(was.status),
+    })
+  } else {
+    fails and identical(self, old self)
+  }
+
   entry = @entries.get(id) else fail :not_enrolled(id)
   slot = entry.slot
   status: Status = match entry.status {
@@ -239,6 +250,11 @@ fn has_fitting_reason(entry: Entry) -> Bool {
 
 // A reason is blank just when a condition's name would be.
 pub fn is_blank(reason: Str) -> Bool { unicode.name_key(reason).is_empty() }
+
+// Only someone active can have dropped out, and only someone who finished can have been excluded.
+pub spec fn status_before(status: Status) -> Status {
+  if status == :abandoned { :active } else { :completed }
+}
 
 pub spec fn Roster.is_finished(self, slot: Int) -> Bool {
   0 <= slot < @holders.size
