@@ -100,6 +100,46 @@ pub proof fn the_number_to_balance_counts_the_needed_orders(study: Study) {
   }
 }
 
+// Whoever is reinstated has the order that they had, and nobody loses theirs or shares a place.
+pub fn reinstating_takes_nothing_away(edit study: Study, id: Str) -> Participant {
+  claim if succeeds {
+    (old study).participant(id) is some(was)
+      and result.order == was.order
+      and result.set == was.set
+      and result.place == was.place
+  }
+
+  claim every other: Text {
+    if (old study).participant(other) is some(holder)
+        and (holder.status == :active or holder.status == :completed) {
+      study.participant(other) == holder
+        and (fails or holder.set != result.set or holder.place != result.place)
+    }
+  }
+
+  study.reinstate(id)
+}
+
+// A mistake can always be taken back at once, and then the study is a copy of what it was. That
+// covers the sequence of its people, and the indexes that choose the next order.
+pub fn a_dropout_is_undone(edit study: Study, id: Str) {
+  claim succeeds and json.is_copy(study, old study)
+
+  study.abandon(id) catch _ { return }
+  spec mistaken = study
+  _ = study.reinstate(id)
+  proof counterbalance.reinstating_undoes(old study, mistaken, study, id, true)
+}
+
+pub fn an_exclusion_is_undone(edit study: Study, id: Str, reason: Str) {
+  claim succeeds and json.is_copy(study, old study)
+
+  study.exclude(id, reason) catch _ { return }
+  spec mistaken = study
+  _ = study.reinstate(id)
+  proof counterbalance.reinstating_undoes(old study, mistaken, study, id, true)
+}
+
 // A function that takes a closure is proved only for the closures that the package gives it. This
 // one stands for any source of numbers: it may return any Int at all, or fail.
 pub port Numbers {
@@ -166,6 +206,33 @@ pub fn decode_saved_reads_a_plan_back(plan: Plan) -> Plan {
   claim succeeds and json.is_copy(result, plan)
 
   json.decode_saved<Plan>(json.encode(plan))
+}
+
+// In a plan too, a mistake can always be taken back at once, and leaves no trace.
+pub fn a_dropout_is_undone_in_a_plan(edit plan: Plan, id: Str) {
+  claim succeeds and json.is_copy(plan, old plan)
+
+  plan.abandon(id) catch _ { return }
+  spec mistaken = plan
+  _ = plan.reinstate(id) catch problem {
+    proof counterbalance.reinstating_undoes_in_a_plan(old plan, mistaken, plan, id, false)
+    fail problem
+  }
+
+  proof counterbalance.reinstating_undoes_in_a_plan(old plan, mistaken, plan, id, true)
+}
+
+pub fn an_exclusion_is_undone_in_a_plan(edit plan: Plan, id: Str, reason: Str) {
+  claim succeeds and json.is_copy(plan, old plan)
+
+  plan.exclude(id, reason) catch _ { return }
+  spec mistaken = plan
+  _ = plan.reinstate(id) catch problem {
+    proof counterbalance.reinstating_undoes_in_a_plan(old plan, mistaken, plan, id, false)
+    fail problem
+  }
+
+  proof counterbalance.reinstating_undoes_in_a_plan(old plan, mistaken, plan, id, true)
 }
 
 pub fn join_with_any_numbers(edit plan: Plan, id: Str, name: Str) {

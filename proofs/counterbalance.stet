@@ -60,6 +60,61 @@ proof fn newcomer_is_listed_last(before: Study, after: Study, newcomer: Particip
   claim after.participants() == before.participants() + [newcomer]
 }
 
+// The rest of a study follows from its sets and its people, so it has nowhere to keep a trace.
+proof fn people_decide(one: Study, other: Study) {
+  require one.conditions == other.conditions, one.sets == other.sets, one.ids() == other.ids()
+  require every id: Text { one.participant(id) == other.participant(id) }
+
+  claim json.is_copy(one, other) and one == other
+
+  prove every id, entry in one.roster.entries { other.roster.entries.get(id) == entry } by {
+    prove one.participant(id) == other.participant(id)
+  }
+
+  roster.entries_decide(one.roster, other.roster)
+  vacancies.sets_and_holders_decide(
+    one.vacancies,
+    other.vacancies,
+    one.sets,
+    one.set_size(),
+    one.roster.holders,
+  )
+}
+
+// Someone dropped out or was excluded, and nothing else changed.
+internal spec fn is_mistake(before: Study, after: Study, id: Text) -> Bool {
+  before.participant(id) is some(was)
+    and after.participant(id) is some(now)
+    and (was.status == :active or was.status == :completed)
+    and now.status == (if was.status == :active { Status.abandoned } else { Status.excluded })
+    and now.set == was.set
+    and now.place == was.place
+    and changes_only(before, after, now)
+}
+
+internal proof fn reinstating_undoes(
+  before: Study,
+  mistaken: Study,
+  after: Study,
+  id: Text,
+  succeeded: Bool,
+) {
+  require is_mistake(before, mistaken, id), reinstates_only(mistaken, after, id, succeeded)
+
+  claim succeeded and json.is_copy(after, before)
+
+  was = before.participant(id) else return
+  slot_is_held(before, was.set, was.place)
+  prove not mistaken.is_held(was.set, was.place)
+  prove was.reason is none
+  prove after.participant(id) == was
+  prove every other: Text { after.participant(other) == before.participant(other) } by {
+    cases other == id
+  }
+
+  people_decide(after, before)
+}
+
 spec fn finished_orders(people: [Participant]) -> [Order] {
   people.filter(person => person.status == :completed).map(person => person.order)
 }

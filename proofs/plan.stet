@@ -207,3 +207,53 @@ proof fn one_more_id(
     ids_in(after, other) == ids_in(before, other)
   }
 }
+
+// Only the study of this person's group differs, and it does so by this rule.
+internal spec fn only_their_study_changes(
+  before: Plan,
+  after: Plan,
+  id: Text,
+  rule: fn(Study, Study) -> Bool,
+) -> Bool {
+  before.enrolled.get(id) is some(number)
+    and after.conditions == before.conditions
+    and identical(after.numbers, before.numbers)
+    and identical(after.enrolled, before.enrolled)
+    and after.groups.size == before.groups.size
+    and after.groups[number].name == before.groups[number].name
+    and after.groups[number].quota == before.groups[number].quota
+    and rule(before.groups[number].study, after.groups[number].study)
+    and every other, group in before.groups {
+      other == number or identical(after.groups[other], group)
+    }
+}
+
+internal proof fn reinstating_undoes_in_a_plan(
+  before: Plan,
+  mistaken: Plan,
+  after: Plan,
+  id: Text,
+  succeeded: Bool,
+) {
+  require only_their_study_changes(before, mistaken, id, (was, now) => is_mistake(was, now, id))
+  require only_their_study_changes(
+    mistaken,
+    after,
+    id,
+    (was, now) => reinstates_only(was, now, id, succeeded),
+  )
+
+  claim succeeded and json.is_copy(after, before)
+
+  number = before.enrolled.get(id) else return
+  reinstating_undoes(
+    before.groups[number].study,
+    mistaken.groups[number].study,
+    after.groups[number].study,
+    id,
+    succeeded,
+  )
+  prove every other, group in after.groups { is_copy_of_group(group, before.groups[other]) } by {
+    cases other == number
+  }
+}
