@@ -224,7 +224,6 @@ pub fn Study.reinstate(edit self, id: Str) -> Participant fails Problem {
     fails Problem.not_enrolled(_)
   }
 
-  proof if @participant(id) is some(person) { slot_is_held(self, person.set, person.place) }
   @roster.reinstate(id)
   @vacancies.set_held(@roster.entries[id].slot, true)
   @describe(id, @roster.entries[id])

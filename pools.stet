@@ -55,11 +55,6 @@ pub fn orders_for_whole_sets(
     any orders in sets { orders.has(order) }
   }
 
-  prove every order in finished { order.size <= Size.max_items() }
-  prove every order in finished {
-    every name in order { name.size <= Size.max_items() }
-  }
-
   spec whole = whole_sets(pools.entry_list())
   proof whole_sets_are_whole(pools.entry_list(), conditions)
   prove is_permutation(finished + needed, whole)

@@ -98,6 +98,7 @@ pub fn Vacancies.set_held(edit self, slot: Size, is_held: Bool) {
       if (old self).fits(sets, size) { @fits(sets, size) }
     }
   } by {
+    // Holding or freeing a slot changes no order's number of slots.
     holding_keeps_the_fit(old self, self, sets, size, slot, is_held)
   }
 

@@ -67,9 +67,7 @@ proof fn people_decide(one: Study, other: Study) {
 
   claim json.is_copy(one, other) and one == other
 
-  prove every id, entry in one.roster.entries { other.roster.entries.get(id) == entry } by {
-    prove one.participant(id) == other.participant(id)
-  }
+  prove every id, entry in one.roster.entries { other.roster.entries.get(id) == entry }
 
   roster.entries_decide(one.roster, other.roster)
   vacancies.sets_and_holders_decide(

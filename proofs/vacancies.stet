@@ -191,12 +191,15 @@ proof fn an_offer_is_wanted(vacancies: Vacancies, offer: Int) {
 
   claim is_wanted(vacancies.slots, offer)
 
+  // An offer is a free slot of an order that's behind in its pool.
   pool = vacancies.offers.items().find_where(it => it == offer) else return
   supplies = vacancies.pools[pool]
 
   rank =
     supplies.find_where(it => is_behind(it, supplies) and it.free.items().has(offer)) else return
   prove is_supply(supplies[rank], vacancies.slots, pool, rank)
+
+  // And an order that's behind is short.
   behind_is_short(vacancies, offer)
 }
 
