@@ -61,8 +61,9 @@ Finishing every opened set takes 1 more.
 |-|-|
 | `Study(conditions)` | Starts a study. It refuses an empty list, a blank name and a repeated name. |
 | `enroll(id, random_below)` | Gives a newcomer an order, and returns the `Participant`. It refuses an id that has ever enrolled. |
-| `complete(id)`, `abandon(id)` | Record that an active participant finished, or dropped out. Neither can be undone. |
+| `complete(id)`, `abandon(id)` | Record that an active participant finished, or dropped out. Only an exclusion takes back a completion. |
 | `exclude(id, reason)` | Discards the result of someone who finished, and frees their place as dropping out does. They stay listed. It refuses anyone else, and a blank reason. |
+| `reinstate(id)` | Takes back a dropout or an exclusion, and returns the `Participant`. See [Correcting a mistake](#correcting-a-mistake). |
 | `participant(id)`, `participants()` | Return one participant or all, each with `id`, `status`, `set`, `place` and `order`, and a `reason` if they were excluded. |
 | `set_size()` | The orders in a set: n for an even number n of conditions, and 2n for an odd one above 1. Plan to recruit a multiple of it. |
 | `conditions`, `sets` | The names, and the orders of each set that has been opened. |
@@ -177,7 +178,7 @@ In all: 4 of 4 completed, 0 to recruit
 | `Plan.from_study(study, name, quota)` | Starts a plan whose first group is a study that's under way. Go on with the plan, since it doesn't see later changes to `study`. |
 | `add_group(name, quota)`, `set_quota(name, quota)` | Add a group, or change one's quota. |
 | `enroll(id, group, random_below)` | Gives a newcomer an order in that group, and returns the `Participant`. |
-| `complete(id)`, `abandon(id)`, `exclude(id, reason)` | Do what a study's do. An id enrolls once in the whole plan, so they need no group. |
+| `complete(id)`, `abandon(id)`, `exclude(id, reason)`, `reinstate(id)` | Do what a study's do. An id enrolls once in the whole plan, so they need no group. |
 | `member(id)`, `members()` | Return one person, or all as they enrolled. Each has its `group`'s name and the `participant`. |
 | `group(name)`, `groups` | One group, or all as they were added. Each has `name`, `quota`, `state()`, `to_recruit()`, `report()` and a `study` that you can read, as in `study.sets` or `study.completed_set(0)`. |
 | `conditions`, `set_size()` | As in a study. |
@@ -200,10 +201,46 @@ with `:quota_too_low`.
 
 Before those, `enroll` refuses with `:unknown_group`, and then with `:already_enrolled`.
 
+## Correcting a mistake
+
+If a dropout turns up late, or an attention check was scored wrongly, call `reinstate(id)` on the
+study or the plan. A dropout is active again, and someone who was excluded counts as completed
+again, with no reason.
+
+```stet
+import lab/counterbalance { Study }
+
+fn main() {
+  var study = Study(["cola", "tonic"])
+  _ = study.enroll("Ann", limit => Random.below(limit))
+  study.abandon("Ann")  // But Ann is only late.
+
+  ann = study.reinstate("Ann") catch :place_taken(_, holder) {
+    Console.print("Ann's place has gone to {holder}.")
+    return
+  }
+
+  Console.print("Ann goes on with {ann.order.join(", ")}")
+}
+```
+
+They keep their order, their group and their position in the list of people, and can then finish,
+drop out or be excluded as usual. No trace is kept of the mistake.
+
+**Correct it before you enroll anyone else,** since a newcomer may be given the freed place, and a
+place has only one holder.
+
+| Refusal | When |
+|-|-|
+| `:not_enrolled(id)` | The id is unknown. |
+| `:already_active(id)` | They're active. |
+| `:already_completed(id)` | They count as completed. |
+| `:place_taken(id, holder)` | `holder` has their place now, and is active or completed. If `holder` drops out or is excluded, the place is free again. |
+
 ## What's proved
 
 For any number of conditions, any random numbers and any sequence of calls, as long as memory lasts.
-Below, someone who was excluded no longer counts as having finished.
+Below, someone who was excluded no longer counts as having finished, unless they've been reinstated.
 
 **Orders**
 
@@ -217,13 +254,23 @@ Below, someone who was excluded no longer counts as having finished.
   exclusion freed is reissued first. A place that nobody has had waits for that too, unless its
   order is short.
 - No two participants who are active or completed have the same place in a set. Enrolling,
-  finishing, dropping out or being excluded changes nobody else's order or status, and a refused
-  call changes nothing. `participants()` lists everyone once, in the order that they enrolled.
+  finishing, dropping out, being excluded or being reinstated changes nobody else's order or status,
+  and a refused call changes nothing. `participants()` lists everyone once, in the order that they
+  enrolled.
 - An exclusion is accepted just for someone who finished, with a reason that isn't blank. They keep
-  their order and the reason as written, and can't enroll, finish or drop out afterward.
+  their order and the reason as written, and can't enroll, finish or drop out while excluded.
 - No random number is asked for while an opened set has a free order, or for an id that's refused.
 - The shuffle is fair: each arrangement comes from exactly one sequence of numbers. That a new set
   shuffles both its conditions and its orders, with your numbers, is only tested.
+
+**Reinstating,** in a study or a plan
+
+- It's accepted just for someone who dropped out or was excluded, and whose place nobody holds. They
+  become active or completed again, with no reason, and are returned as they now are.
+- They have the very order that they were first given, at the same set and place, and keep their
+  group and their position in the list.
+- Straight after a dropout or an exclusion it's always accepted, and leaves everything as it was
+  before the mistake.
 
 **Reports**
 
@@ -243,7 +290,7 @@ Below, someone who was excluded no longer counts as having finished.
   group's own report, and its totals are their sums.
 - Nobody gets a second order, in any group. `members()` lists everyone once, as they enrolled.
 - Each group keeps the rules above for which place goes next and when a set is opened. Enrolling,
-  finishing, dropping out, excluding or changing a quota changes no other group.
+  finishing, dropping out, excluding, reinstating or changing a quota changes no other group.
 - A newcomer is refused for an unknown group, then for a used id, and then for a group that's
   waiting or done, each with its own `Problem`. Those refusals ask for no random number. Nothing
   else keeps a newcomer out, except random numbers that fail or are refused.
@@ -269,7 +316,7 @@ Below, someone who was excluded no longer counts as having finished.
 **Panics**
 
 - In the package's own code, no index is out of range, nothing is divided by zero, and no arithmetic
-  overflows, apart from five counters that go up by one and would have to reach 2^63.
+  overflows, apart from seven counters that go up by one and would have to reach 2^63.
 
 The proofs take the claims of Stet's own libraries as given.
 
@@ -281,7 +328,7 @@ The proofs take the claims of Stet's own libraries as given.
   that no id is listed twice.
 - A `Report` that you build or edit yourself. Each table has to have a row for each condition, and
   the line that breaks that panics. Nothing else about such a report is checked.
-- Those five counters, and two calls of `panic` that only a bug could reach.
+- Those seven counters, and two calls of `panic` that only a bug could reach.
 
 **Only tested:**
 
@@ -294,7 +341,9 @@ The proofs take the claims of Stet's own libraries as given.
   and over every shuffle of the conditions for 5 to 7.
 - That a group's recruits get its `needed_orders`, and that a plan agrees with separate studies that
   are given the same random numbers.
-- The printed reports, and which `Problem` a refused call gives, apart from a plan's `enroll`.
+- The printed reports, and which `Problem` a refused call gives, apart from a plan's `enroll` and a
+  study's `reinstate`. That `:place_taken` names the right holder is only tested too.
 - Size: test/large.stet enrolls 100,000 people with 12 conditions, replaces a fifth of them, and
-  reports, saves and loads, in about a second. test/large_plan.stet does the like for plans, where
-  enrolling and finishing 100,000 people takes about 0.15 s in 1 group, in 1,000 or in 50,000.
+  reports, saves and loads, in about a second. Taking back a dropout and an exclusion for each of
+  them takes about 0.3 s. test/large_plan.stet does the like for plans, where enrolling and
+  finishing 100,000 people takes about 0.15 s in 1 group, in 1,000 or in 50,000.
