@@ -239,8 +239,9 @@ place has only one holder.
 
 ## What's proved
 
-For any number of conditions, any random numbers and any sequence of calls, as long as memory lasts.
-Below, someone who was excluded no longer counts as having finished, unless they've been reinstated.
+These rules hold for any number of conditions, any random numbers and any sequence of calls, as long
+as memory lasts. Someone who's excluded doesn't count as having finished. A person is known only by
+their id, exactly as it was written, so "ann" and "Ann" are two people.
 
 **Orders**
 
@@ -248,11 +249,11 @@ Below, someone who was excluded no longer counts as having finished, unless they
   each other condition equally often. A set counts as completed just when each of its orders has
   been finished.
 - Nobody sees a condition twice: an order has each condition once, and an id can't enroll again.
-  Any new id is accepted, if the random numbers are in range.
+  A study accepts any new id, if the random numbers are in range.
 - A newcomer gets the earliest free place whose order is short, or the earliest free place if no
-  order is short. A set is opened just when no place is free, so every order that a dropout or an
-  exclusion freed is reissued first. A place that nobody has had waits for that too, unless its
   order is short.
+- A set is opened just when no place is free, so every order that a dropout or an exclusion freed is
+  reissued first. Freed places also go before one that nobody has had, unless its order is short.
 - No two participants who are active or completed have the same place in a set. Enrolling,
   finishing, dropping out, being excluded or being reinstated changes nobody else's order or status,
   and a refused call changes nothing. `participants()` lists everyone once, in the order that they
@@ -277,11 +278,11 @@ Below, someone who was excluded no longer counts as having finished, unless they
 - `position_counts`, `neighbor_counts`, `is_balanced`, `active`, `completed`, `abandoned` and
   `excluded` are exact.
 - `completions_to_finish` is the number of unfinished orders in the opened sets, and finishing them
-  restores balance. While it's above `active`, each newcomer closes that gap by one without raising
-  it. Each completion takes one off both, and at 0 the study is balanced.
+  restores balance. Each completion takes one off it, and at 0 the study is balanced. While it's
+  above `active`, a newcomer takes one of those orders, and no set is opened.
 - Finishing just the `needed_orders` restores balance. No order is listed more often than it's
   unfinished, and the list is empty just when the study is balanced. `completions_to_balance()` is
-  its length. It isn't always the shortest such list (see "Only tested").
+  its length. A shorter list may do, and that recruits get these orders is only tested.
 
 **Plans**
 
@@ -292,26 +293,27 @@ Below, someone who was excluded no longer counts as having finished, unless they
 - Each group keeps the rules above for which place goes next and when a set is opened. Enrolling,
   finishing, dropping out, excluding, reinstating or changing a quota changes no other group.
 - A newcomer is refused for an unknown group, then for a used id, and then for a group that's
-  waiting or done, each with its own `Problem`. Those refusals ask for no random number. Nothing
-  else keeps a newcomer out, except random numbers that fail or are refused.
-- A quota is accepted just when it's allowed and covers its group's opened sets, and a group just
-  when its name is neither blank nor repeated, too. A study becomes a group unchanged.
+  waiting or done, each with its own `Problem`. Those refusals ask for no random number. Otherwise
+  only the random numbers can keep them out. For a plan, it's only tested that numbers in range
+  never do.
+- A quota is accepted just when it's a positive multiple of `set_size()`, at most a billion, and
+  covers its group's opened sets.
+- A new group is accepted just when its quota is, and its name is neither blank nor repeated. A
+  study becomes a group unchanged.
 - A call that's refused changes nothing.
 
 **Saving**
 
 - Every study that `json.encode` saves is read back unchanged, with its participants in the same
   sequence, by `json.decode_saved`, `json.decode` and `json.try_decode`. So loading never changes
-  which order goes next.
+  which place goes next. A new set's orders depend on your random numbers, which aren't saved.
 - A study that loads has the sets and the participants that were read, and keeps the rules above.
 - Every plan that `json.encode` saves is read back unchanged by `json.decode_saved` and
   `json.try_decode`, reasons included. A plan that loads keeps the rules above.
 
 **Conditions**
 
-- A list is accepted just when it isn't empty, and no name is blank or repeated. Which names count
-  as blank or as repeats is left to `unicode.name_key`, and only tested. So it is for group names,
-  and for which reasons are blank.
+- A list of conditions is accepted just when it isn't empty, and no name is blank or repeated.
 
 **Panics**
 
@@ -325,7 +327,8 @@ The proofs take the claims of Stet's own libraries as given.
 - Each random number's range.
 - A saved study as it's loaded, which is refused if a set is unbalanced or two people hold one
   place. Each group of a saved plan is checked in that way, and so are its names, its quotas and
-  that no id is listed twice.
+  that no id is listed twice. An edit that keeps the rules, such as deleting the last person, can
+  go unnoticed.
 - A `Report` that you build or edit yourself. Each table has to have a row for each condition, and
   the line that breaks that panics. Nothing else about such a report is checked.
 - Those seven counters, and two calls of `panic` that only a bug could reach.
@@ -339,6 +342,8 @@ The proofs take the claims of Stet's own libraries as given.
   of 2 conditions, two of 3 and two of 4. It can be false in a larger study of 4 or more.
 - That each place in a set gets every order equally often: over every draw for 1 to 4 conditions,
   and over every shuffle of the conditions for 5 to 7.
+- Which names of conditions or groups count as blank or as repeats, and which reasons are blank.
+  That's left to `unicode.name_key`.
 - That a group's recruits get its `needed_orders`, and that a plan agrees with separate studies that
   are given the same random numbers.
 - The printed reports, and which `Problem` a refused call gives, apart from a plan's `enroll` and a
