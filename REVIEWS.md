@@ -44,3 +44,53 @@ Each follows from what README.md or NOTES.md says, and could hurt a user. The wo
 5. **Loading doesn't notice every edit.** Delete the last participant from a saved study, and it may
    still load, without their result, and they can enroll again. Sorting the participants by id can
    get a file refused, with a message that doesn't mention their sequence.
+
+## 2027-01-07, at a963191 (a second look, where the review above didn't go)
+
+**No bug found.**
+
+### What was tried
+All of it went through separate programs that added the package with `stet add`.
+
+- 1,200 random studies saved by four earlier versions, back to the first (3072fd2). Each loaded
+  unchanged, gave recruits just the orders that its report listed, and ended balanced. They also
+  loaded with sorted keys, CR LF, a byte-order mark or `"reason": null`.
+- Every saved study of two conditions with up to four people and two given sets (209,715 files).
+  Just the 2,705 that keep the rules loaded, and recruiting by the report balanced each.
+- 4,000 tasks sharing one plan, with each id sent to two groups, and with dropouts, exclusions and
+  reinstatements meanwhile. Both groups ended done and balanced, at their quotas.
+- A study or a plan inside a caller's own record, as JSON and as bytes. Saving a study with its
+  `rng` and restarting before every enrollment gave the same orders as one run did.
+- A source of random numbers that fails at each draw in turn, which changed nothing. Over 12,000
+  studies each of 2 to 5 conditions, seeded and not, the first, last and next set's first places got
+  every order about equally often.
+- 140 random plans in native, JavaScript and WebAssembly builds, which saved and printed the same
+  text. `stet release` of the package passes.
+- Printed reports with Hebrew, Persian, Thai, Hindi, Chinese, emoji and numbers as names.
+- 10,000 people with lookups after every call, with 100 conditions or with names of 2 KB. No step
+  took 2 s.
+
+### More gaps for the owner to decide
+Each was reproduced, and is something that an owner could fairly accept. The worst is first.
+
+1. **The printed report can ask for an order that someone is already doing.** With A and B, p1
+   finishes AB while p2 is active with BA. The report says `1 more completion would restore balance:
+   B, A`, and doesn't say that p2 has it. Recruit p3 for that, and a second set is opened: once both
+   finish, the study is unbalanced and needs a fourth person. The README says what to go by while
+   some are active, but the printed report's only hint is `1 active`.
+2. **An enrollment can't be taken back, nor can the set that it opened.** Enroll ann in north when
+   south was meant, and mark her as a dropout. South refuses her for good, and she counts as one of
+   north's dropouts. Or let p1 and p2 finish, and p3 enroll and drop out. The study is balanced with
+   2 results, but `from_study` and `set_quota` refuse a quota of 2, so the group can't be done
+   without a whole set more.
+3. **Right-to-left names can be misread in a printed report.** With cola, תה (tea), קפה (coffee)
+   and water, the text is right, but Unicode's display rules (tried with FriBidi) rearrange it. The
+   needed order cola, water, coffee, tea shows from left to right as cola, water, tea, coffee. Tea's
+   row of counts, `0 0 1 0`, shows as `0 1 0 0` under headings that still run from 1 to 4.
+4. **Ignoring case refuses some real lists, and misses some repeats.** The genotypes AA, Aa and aa
+   are refused as repeats, so they have to be renamed. Turkish "IŞIK" and "Işık" differ only in
+   case, but are accepted as two conditions, since `unicode.name_key` has Unicode's default rules.
+5. **A saved `rng` changes if JavaScript rewrites the file.** Save a study of A to F with
+   `random.new(7)`, as the README advises, and pass the text through `JSON.parse` and
+   `JSON.stringify`. The generator's long numbers are rounded, the file loads with no warning, and
+   the first order is ACFDEB and not CDFBAE. Sets stay balanced, but the seed no longer repeats them.
