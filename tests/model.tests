@@ -67,23 +67,53 @@ fn missing_from_whole_sets(study: Study, seen: [Order]) -> List<Order> {
 }
 
 // The printed report ends with a verdict, a line for each needed order, and what's left to finish.
-fn check_verdict(report: Report) {
+fn check_verdict(report: Report, people: [Participant]) {
   printed = "{report}"
   verdict = printed.split_text("\n\n").last() else panic("there's always one part")
   var lines = verdict.lines()
-  if report.completions_to_finish > 0 {
-    expect lines.pop() == "Finishing every opened set takes {report.completions_to_finish} more."
+  active = people.filter(person => person.status == :active)
+  left = report.completions_to_finish
+  if not active.is_empty() {
+    shares = "{active.size} under way, {left - active.size} to enroll"
+    expect lines.pop() == "Finishing every opened set takes {left} more: {shares}."
+  } else if left > 0 {
+    expect lines.pop() == "Finishing every opened set takes {left} more."
   }
 
   opening = if report.is_balanced { "Balanced." } else { "Not balanced. {lines.size - 1} more " }
   expect lines[0].starts_with(opening)
-  expect lines[1..].map(line => line.trim().split_text(", ").map(name => "{name}"))
-    == report.needed_orders
+
+  // Each active person marks the earliest line that has their order and no mark yet.
+  var listed = report.needed_orders.map(order => "  {order.join(", ")}")
+  for person in active {
+    if listed.find("  {person.order.join(", ")}") is some(at) { listed[at].add(" (under way)") }
+  }
+
+  expect lines[1..].map(line => "{line}") == listed
+}
+
+// A reader enrolls as many as the printed report's last number, or nobody if it ends "Balanced."
+// That opens no set, and the study is balanced once everyone has finished.
+fn check_advice(study: Study) {
+  printed = "{study.report()}"
+  closing = printed.lines().last() else panic("a report has lines")
+  var followed = copy study
+  for number in 0..(closing.words().filter_map(word => word.to_int()).last() else 0) {
+    _ = followed.enroll("recruit {number}", _ => 0)
+  }
+
+  expect followed.sets.size == study.sets.size
+  for person in followed.participants() {
+    if person.status == :active { followed.complete(person.id) }
+  }
+
+  expect is_balanced(finished(followed.participants()), study.conditions)
 }
 
 fn check_report(study: Study, people: [Participant]) {
   report = study.report()
-  check_verdict(report)
+  check_advice(study)
+  check_verdict(report, people)
   seen = finished(people)
   expect [report.active, report.completed, report.abandoned, report.excluded]
     == [Status.active, Status.completed, Status.abandoned, Status.excluded].map(
