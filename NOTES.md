@@ -28,10 +28,15 @@
 13. Someone who's reinstated has the very order that they were first given, at its set and place.
 14. Reinstating someone straight after their dropout or exclusion leaves everything as it was before
     the mistake.
+15. Enrolling the number that a report says to enroll opens no set, and once they and everyone
+    active finish, the study is balanced.
+16. A report marks an order as under way just as often as active people have it, up to the times
+    it's listed.
 
 ## Other rules
 - A short order that nobody has had goes before a freed one that isn't short.
 - Recruits needn't get the needed orders in the sequence in which the report lists them.
+- An order is under way if an active person has the same sequence of conditions, in whichever set.
 - A set that was written into a saved study by hand can have an order twice. Its two copies count as
   different orders, both for which are short and for `needed_orders`, so that rule 9 holds.
 - A report gives two numbers. The number to balance is the fewest completions that make whole sets,

@@ -110,7 +110,21 @@ excluded:
 - Enroll `completions_to_finish` people, which is at least as many. Once they finish, the study is
   balanced and every opened set is completed.
 
-While some are active, go by `completions_to_finish` less `active`.
+**While some are active, enroll `to_enroll()` people,** which is `completions_to_finish` less
+`active`. That opens no set, and the study is balanced once they and everyone active finish. The
+printed report then ends like this:
+
+```text
+Not balanced. 2 more completions would restore balance:
+  tonic, cola (under way)
+  tonic, cola
+Finishing every opened set takes 4 more: 2 under way, 2 to enroll.
+```
+
+A needed order is *under way* if an active person has it, so don't recruit for it. If it's listed
+several times, each such person marks one line, earliest first. `under_way[i]` says whether
+`needed_orders[i]` is marked. The closing line counts everyone active, whether their order is listed
+or not. Each group of a plan goes by its own people.
 
 ## Recruiting to a plan
 

@@ -342,9 +342,30 @@ pub fn Study.report(self) -> Report {
     position_counts: counts.positions,
     neighbor_counts: counts.neighbors,
     is_balanced: counts.is_balanced,
+    under_way: mark_under_way(needed_orders, people),
     needed_orders,
     completions_to_finish: @sets.size * @set_size() - finished.size,
   }
+}
+
+// Each active person marks the earliest copy of their order that has no mark yet.
+fn mark_under_way(needed_orders: [Order], people: [Participant]) -> List<Bool> {
+  var marks_left = Map<[Text], Int>()
+  for person in people {
+    if person.status == :active { marks_left.increment(person.order) }
+  }
+
+  var marks = List<Bool>()
+  for order in needed_orders {
+    if edit marks_left.get(order) is some(left) and left > 0 {
+      left -= 1
+      marks.push(true)
+    } else {
+      marks.push(false)
+    }
+  }
+
+  marks
 }
 
 // The slot for a newcomer. It's past the opened sets if none of theirs is free.

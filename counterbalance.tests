@@ -93,6 +93,7 @@ test "a report counts only those who finished" {
     neighbor_counts: [[0, 1, 1, 0], [0, 0, 0, 1], [0, 1, 0, 0], [1, 0, 1, 0]],
     is_balanced: false,
     needed_orders: [["tonic", "water", "cola", "juice"], ["water", "juice", "tonic", "cola"]],
+    under_way: [false, true],
     completions_to_finish: 6,
   }
 }
@@ -149,7 +150,7 @@ test "a report prints as two tables and a verdict" {
 
     Not balanced. 1 more completion would restore balance:
       tonic, cola
-    Finishing every opened set takes 3 more.
+    Finishing every opened set takes 3 more: 1 under way, 2 to enroll.
     """
 
   expect "{study_with(drinks, "cccc").report()}".ends_with("\n\nBalanced.")

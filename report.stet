@@ -21,6 +21,9 @@ pub data Report {
   // The orders whose completion would restore balance, if no others were completed meanwhile. One
   // that's needed twice is listed twice.
   needed_orders: List<Order>,
+  // `under_way[i]` is whether an active participant is doing `needed_orders[i]`. Each of them
+  // accounts for one copy of their order, earliest first.
+  under_way: List<Bool> = [],
   // How many orders of the opened sets are unfinished, those of active participants included.
   // Finishing them all restores balance too, in whatever sequence people finish.
   completions_to_finish: Size,
@@ -30,6 +33,9 @@ pub data Report {
 
 // How many more completions would restore balance. It's 0 just when the study is balanced.
 pub fn Report.completions_to_balance(self) -> Size { @needed_orders.size }
+
+// How many newcomers it takes to finish every opened set, if everyone who's active finishes.
+pub fn Report.to_enroll(self) -> Int { @completions_to_finish - @active }
 
 pub Report is Shown {
   fn text(self) -> Text {
@@ -64,9 +70,16 @@ fn verdict(report: Report) -> Text {
   var lines: List<Text> = [
     if report.is_balanced { "Balanced." } else { "Not balanced. {needed} would restore balance:" },
   ]
-  lines.append(report.needed_orders.map(order_line))
-  if report.completions_to_finish > 0 {
-    lines.push("Finishing every opened set takes {report.completions_to_finish} more.")
+  for at, order in report.needed_orders {
+    mark = if report.under_way.get(at) == true { " (under way)" } else { "" }
+    lines.push("{order_line(order)}{mark}")
+  }
+
+  to_finish = "Finishing every opened set takes {report.completions_to_finish} more"
+  if report.active > 0 {
+    lines.push("{to_finish}: {report.active} under way, {report.to_enroll()} to enroll.")
+  } else if report.completions_to_finish > 0 {
+    lines.push("{to_finish}.")
   }
 
   lines.join("\n")

@@ -90,6 +90,8 @@ fn check_verdict(report: Report, people: [Participant]) {
   }
 
   expect lines[1..].map(line => "{line}") == listed
+  expect report.under_way == listed.map(line => line.ends_with(" (under way)"))
+  expect report.to_enroll() == left - active.size
 }
 
 // A reader enrolls as many as the printed report's last number, or nobody if it ends "Balanced."

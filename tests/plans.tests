@@ -229,8 +229,8 @@ test "a plan's report prints each group's heading and report, and then the total
     B            0  0
 
     Not balanced. 1 more completion would restore balance:
-      B, A
-    Finishing every opened set takes 3 more.
+      B, A (under way)
+    Finishing every opened set takes 3 more: 2 under way, 1 to enroll.
 
     In all: 3 of 6 completed, 1 to recruit
     """

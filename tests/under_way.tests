@@ -29,6 +29,7 @@ test "a report says to wait for someone who has the order that it needs" {
 
   report = study.report()
   expect report.completions_to_balance() == 1 and report.needed_orders == [["B", "A"]]
+  expect report.under_way == [true] and report.to_enroll() == 0
 }
 
 test "an order that's listed twice is marked once for each active person who has it" {
@@ -41,6 +42,7 @@ test "an order that's listed twice is marked once for each active person who has
     """
 
   expect verdict(study) == with_p6
+  expect study.report().under_way == [true, false] and study.report().to_enroll() == 2
   study.abandon("p6")
   expect verdict(study) == """
     Not balanced. 2 more completions would restore balance:
