@@ -2,6 +2,7 @@
 
 import counterbalance { Plan, Study }
 import json
+import unicode { Script }
 
 const tea = "\u{5ea}\u{5d4}"
 const coffee = "\u{5e7}\u{5e4}\u{5d4}"
@@ -65,4 +66,142 @@ test "the marks go outside the quotes" {
 test "an Arabic digit gets the marks, and a name in a left-to-right script doesn't" {
   expect with_brackets("{one_short(["\u{661}", "thé", "茶", "1"]).report()}")
     .contains("\n  1, [\u{661}], 茶, thé\n")
+}
+
+const right_to_left_scripts: List<Script> = [
+  :adlam,
+  :arabic,
+  :avestan,
+  :chorasmian,
+  :cypriot,
+  :elymaic,
+  :garay,
+  :hanifi_rohingya,
+  :hatran,
+  :hebrew,
+  :imperial_aramaic,
+  :inscriptional_pahlavi,
+  :inscriptional_parthian,
+  :kharoshthi,
+  :lydian,
+  :mandaic,
+  :manichaean,
+  :mende_kikakui,
+  :meroitic_cursive,
+  :meroitic_hieroglyphs,
+  :nabataean,
+  :nko,
+  :old_hungarian,
+  :old_north_arabian,
+  :old_sogdian,
+  :old_south_arabian,
+  :old_turkic,
+  :old_uyghur,
+  :palmyrene,
+  :phoenician,
+  :psalter_pahlavi,
+  :samaritan,
+  :sidetic,
+  :sogdian,
+  :syriac,
+  :thaana,
+  :yezidi,
+]
+
+fn runs_right_to_left(char: Char) -> Bool {
+  // Arabic's tatweel and Siyaq numbers are shared with other scripts, so Unicode gives them none.
+  is_shared = char is '\u{640}' | '\u{1ec71}'..='\u{1ed3d}'
+  (is_shared or right_to_left_scripts.has(unicode.script(char)))
+    and unicode.category(char).label[0] is 'L' | 'N'
+}
+
+// Returns what's between each pair of marks. Anywhere else, a character that runs from right to
+// left would take its neighbors with it.
+fn isolated_parts(printed: Str) -> List<Text> {
+  var parts = List<Text>(), is_inside = false
+  for char in printed.chars {
+    if char is '\u{2068}' | '\u{2069}' {
+      expect is_inside == (char == '\u{2069}')
+      is_inside = not is_inside
+      if is_inside { parts.push("") }
+    } else if is_inside {
+      expect char != '\n'
+      parts[parts.size - 1].push_char(char)
+    } else {
+      expect not runs_right_to_left(char)
+    }
+  }
+
+  expect not is_inside
+  parts
+}
+
+test "just the letters and digits of right-to-left scripts get a name isolated, in all of Unicode" {
+  var others = ""
+  for code in 0..=0x10ffff {
+    char = Char.of(u32(code)) else continue
+    if runs_right_to_left(char) {
+      expect isolated_parts("{Study(["a{char}"]).report()}") == List.filled(3, "a{char}")
+    } else if unicode.category(char) is not :unassigned | :private_use {
+      others.push_char(char)
+    }
+  }
+
+  expect not "{Study([others]).report()}".contains("\u{2068}")
+}
+
+table Piece      | text: Str {
+  latin          | "a"
+  hebrew         | "\u{5d0}"
+  arabic_digit   | "\u{661}"
+  digit          | "1"
+  wide           | "茶"
+  accent         | "\u{301}"
+  heart          | "❤"
+  as_emoji       | "\u{fe0f}"
+  space          | " "
+  comma          | ","
+  quote          | "\""
+  line_feed      | "\n"
+  direction_mark | "\u{200f}"
+  first_mark     | "\u{2068}"
+  last_mark      | "\u{2069}"
+}
+
+fn spell(pieces: [Piece]) -> Text { pieces.map(piece => "{piece.text}").join("") }
+
+// What the library prints for a name, with no marks.
+fn plain(name: Text) -> Text { unicode.format_table([[name]], []).trim_suffix("\n") }
+
+fn plain_table(title: Text, headings: [Text], names: [Text], counts: [List<Int>]) -> Text {
+  var rows: List<List<Text>> = [[title] + headings]
+  for number, name in names { rows.push([name] + counts[number].map(count => "{count}")) }
+  unicode.format_table(rows, [unicode.Align.left] + headings.map(_ => unicode.Align.right))
+}
+
+test "wherever a name is printed, it's isolated whole or not at all, and nothing else moves" (
+  spellings: [List<Piece>; 3],
+  group_spelling: List<Piece>,
+) {
+  names = spellings.map(pieces => spell(pieces))
+  group = spell(group_spelling)
+  plan = Plan.from_study(one_short(names), group, 6) catch _ { return }
+  report = plan.report().groups[0].report
+  needed = report.needed_orders[0].map(name => if name.contains(",") or name.starts_with("\"") {
+    json.quote(name)
+  } else {
+    name
+  })
+
+  printed = "{plan.report()}"
+  expect isolated_parts(printed)
+    == ([group] + names + names + names + needed)
+      .filter(name => name.chars.any(char => runs_right_to_left(char)))
+      .map(plain)
+
+  unmarked = printed.replace("\u{2068}", "").replace("\u{2069}", "")
+  expect unmarked.starts_with("{plain(group)}: open, ")
+  expect unmarked.contains(plain_table("Position", ["1", "2", "3"], names, report.position_counts))
+  expect unmarked.contains(plain_table("Followed by", names, names, report.neighbor_counts))
+  expect unmarked.contains("\n{plain("  {needed.join(", ")}")}\n")
 }
