@@ -60,6 +60,8 @@
   next balance each other. A set of which nothing is finished needs nothing.
 - A printed report shows a control character in a name, such as a line ending, as U+FFFD.
 - In a printed order, a name that has a comma or begins with `"` is quoted, as a JSON string.
+- A right-to-left script's letters and digits include its other numerals, such as Rumi's, and
+  Arabic's tatweel. Its punctuation, symbols and accents alone don't get a name the marks.
 - Opening a set draws n - 1 numbers to shuffle the n conditions, and then one fewer than the set's
   size to shuffle its orders. The same numbers always give the same orders.
 - `participants()`, a saved study and a saved plan list people in the order that they enrolled.

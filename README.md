@@ -102,6 +102,10 @@ listed them. It says what's missing in two ways:
   that once it has happened, but doesn't foresee it.
 - `completions_to_finish` is how many orders of the opened sets are unfinished.
 
+**Right-to-left names** keep their places in a printed report, so orders and columns read from left
+to right. A condition's or group's name that has a letter or digit of such a script is printed
+between U+2068 and U+2069, outside any quotes. Those marks take no width, and appear nowhere else.
+
 **With nobody active, you can recruit by either number,** replacing anyone who drops out or is
 excluded:
 

@@ -18,6 +18,7 @@ part proofs/counterbalance, proofs/next_slot, proofs/plan
 import json { Json }
 import unicode
 import ./balance { has_each_once, has_no_repeats, is_balanced, is_balanced_set }
+import ./layout
 import ./order_set
 import ./pooling
 import ./pools

@@ -86,8 +86,8 @@ pub fn Group.report(self) -> GroupReport {
 
 pub GroupReport is Shown {
   fn text(self) -> Text {
-    heading = "{@name}: {@state.name}, {progress(@report.completed, @quota, @to_recruit)}"
-    "{report.as_one_line(heading)}\n\n{@report}"
+    standing = "{@state.name}, {progress(@report.completed, @quota, @to_recruit)}"
+    "{layout.as_printed(@name)}: {standing}\n\n{@report}"
   }
 }
 

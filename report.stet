@@ -1,8 +1,8 @@
 // How far a study is from balance.
 
 import json
-import unicode
 import ./balance { Order }
+import ./layout { as_printed, as_table }
 
 // In the tables, a condition's number is its index in `conditions`, and only participants who
 // finished and weren't excluded are counted.
@@ -39,30 +39,25 @@ pub fn Report.to_enroll(self) -> Int { @completions_to_finish - @active }
 
 pub Report is Shown {
   fn text(self) -> Text {
+    names = @conditions.map(name => as_printed(name))
     positions = List.filled_by(@conditions.size, position => "{position + 1}")
     exclusions = if @excluded > 0 { ", {@excluded} excluded" } else { "" }
     [
       "{@completed} completed, {@active} active, {@abandoned} abandoned{exclusions}",
-      count_table("Position", positions, @conditions, @position_counts),
-      count_table("Followed by", @conditions, @conditions, @neighbor_counts),
+      count_table("Position", positions, names, @position_counts),
+      count_table("Followed by", names, names, @neighbor_counts),
       verdict(self),
     ].join("\n\n")
   }
 }
 
-fn count_table(title: Str, headings: [Text], conditions: [Text], counts: [List<Int>]) -> Text {
-  require counts.size == conditions.size
+fn count_table(title: Str, headings: [Text], names: [Text], counts: [List<Int>]) -> Text {
+  require counts.size == names.size
 
   var rows: List<List<Text>> = [[title]]
   rows[0].extend(headings)
-  for number, name in conditions { rows.push([name] + counts[number].map(count => "{count}")) }
-  alignments = List.filled_by(headings.size + 1, column => if column == 0 {
-    unicode.Align.left
-  } else {
-    :right
-  })
-
-  unicode.format_table(rows, alignments).trim_end()
+  for number, name in names { rows.push([name] + counts[number].map(count => "{count}")) }
+  as_table(rows).trim_end()
 }
 
 fn verdict(report: Report) -> Text {
@@ -70,9 +65,11 @@ fn verdict(report: Report) -> Text {
   var lines: List<Text> = [
     if report.is_balanced { "Balanced." } else { "Not balanced. {needed} would restore balance:" },
   ]
+  var spellings = Map<Text, Text>()
   for at, order in report.needed_orders {
-    mark = if report.under_way.get(at) == true { " (under way)" } else { "" }
-    lines.push("{order_line(order)}{mark}")
+    var line = order_line(order, edit spellings)
+    if report.under_way.get(at) == true { line.add(" (under way)") }
+    lines.push(line)
   }
 
   to_finish = "Finishing every opened set takes {report.completions_to_finish} more"
@@ -85,10 +82,16 @@ fn verdict(report: Report) -> Text {
   lines.join("\n")
 }
 
-fn order_line(order: Order) -> Text { as_one_line("  {order.map(as_list_item).join(", ")}") }
+// `spellings` remembers how each name is printed, since a long list has it many times.
+fn order_line(order: Order, edit spellings: Map<Text, Text>) -> Text {
+  var line = "  "
+  for position, name in order {
+    if position > 0 { line.add(", ") }
+    line.add(spellings.get_or_insert_by(name, () => as_printed(as_list_item(name))))
+  }
 
-// As a table's cell, it has the same characters replaced as the tables do, such as line endings.
-pub fn as_one_line(text: Str) -> Text { unicode.format_table([[text]], []).trim_suffix("\n") }
+  line
+}
 
 // Quotes a name that could be taken for several, or for the start of a quoted one.
 fn as_list_item(name: Text) -> Text {
