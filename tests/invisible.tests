@@ -1,7 +1,8 @@
 // Pasted lists carry invisible characters, which mustn't make one name count as two.
 
-import counterbalance { Plan, Study }
+import counterbalance { Plan, Problem, Study }
 import json
+import unicode
 
 expect Study(["cola", "cola\u{200e}"]) fails :repeated_condition("cola\u{200e}")
 expect Study(["\u{feff}Cola", "cola"]) fails :repeated_condition("cola")
@@ -43,4 +44,118 @@ test "a plan that an earlier version saved with such names loads, and is carried
   expect plan.members().map(member => member.group) == ["north", "north", "north\u{200b}"]
   plan.add_group("south", 2)
   expect json.decode_saved<Plan>(json.encode(plan)) == plan
+}
+
+// Each piece of a name is written one way, and looks another.
+table Piece          | text: Str  | look: Str {
+  e                  | "e"        | "e"
+  capital            | "E"        | "E"
+  accented           | "\u{e9}"   | "\u{e9}"
+  accent             | "\u{301}"  | "\u{301}"
+  space              | " "        | " "
+  soft_hyphen        | "\u{ad}"   | ""
+  arabic_mark        | "\u{61c}"  | ""
+  zero_width_space   | "\u{200b}" | ""
+  left_to_right_mark | "\u{200e}" | ""
+  right_to_left_mark | "\u{200f}" | ""
+  word_joiner        | "\u{2060}" | ""
+  byte_order_mark    | "\u{feff}" | ""
+}
+
+// Names are short, so that they're often alike.
+type Name = [Piece; 3]
+
+fn written(name: Name) -> Text { "{name[0].text}{name[1].text}{name[2].text}" }
+
+fn look(name: Name) -> Text {
+  unicode.name_key("{name[0].look}{name[1].look}{name[2].look}")
+}
+
+fn group_problem(name: Name, earlier: [Name]) -> Problem? {
+  if look(name).is_empty() { return :blank_group }
+  if earlier.any(other => look(other) == look(name)) {
+    :repeated_group(written(name))
+  } else {
+    none
+  }
+}
+
+test "every call that takes a new name judges it by its look, and keeps it as it's written" (
+  first: Name,
+  second: Name,
+) {
+  names: List<Text> = [written(first), written(second)]
+  groups = names.map(name => (name, 1))
+  if look(first).is_empty() {
+    expect Plan.from_study(Study(["A"]), names[0], 1) fails :blank_group
+  } else {
+    expect Plan.from_study(Study(["A"]), names[0], 1).groups[0].name == names[0]
+  }
+
+  if (group_problem(first, []) else group_problem(second, [first])) is some(problem) {
+    of_conditions: Problem = if problem == :blank_group {
+      :blank_condition
+    } else {
+      :repeated_condition(names[1])
+    }
+
+    expect Plan(["A"], groups) fails problem
+    expect Study(names) fails of_conditions
+    expect Plan(names, [("north", 2)]) fails of_conditions
+  } else {
+    expect Plan(["A"], groups).groups.map(group => group.name) == names
+    expect Study(names).conditions == names
+    expect Plan(names, [("north", 2)]).conditions == names
+  }
+}
+
+test "saved names are judged as they always were, and a group that's added later by its look" (
+  first: Name,
+  second: Name,
+  added: Name,
+) {
+  names: List<Text> = [written(first), written(second)]
+  study_text = `{"conditions":` + json.encode(names) + `,"sets":[],"participants":[]}`
+  plan_text = `{"conditions":`
+    + json.encode(names)
+    + `,"groups":[`
+    + names.map(name => `{"name":` + json.encode(name) + `,"quota":2,"sets":[]}`).join(",")
+    + `],"participants":[]}`
+  keys = names.map(name => unicode.name_key(name))
+  if keys.has("") or keys[0] == keys[1] {
+    expect json.decode_saved<Study>(study_text) fails json.Error { .. }
+    expect json.decode_saved<Plan>(plan_text) fails json.Error { .. }
+    return
+  }
+
+  study = json.decode_saved<Study>(study_text)
+  expect json.encode(study) == study_text
+  expect Plan.from_study(study, "north", 2).conditions == names
+
+  var plan = json.decode_saved<Plan>(plan_text)
+  expect json.encode(plan) == plan_text
+  for name in names {
+    plan.set_quota(name, 4)
+    expect plan.member(plan.enroll(name, name, _ => 0).id)?.group == name
+  }
+
+  if group_problem(added, [first, second]) is some(problem) {
+    expect plan.add_group(written(added), 2) fails problem
+  } else {
+    plan.add_group(written(added), 2)
+  }
+
+  expect json.decode_saved<Plan>(json.encode(plan)) == plan
+}
+
+test "seven characters are left out, and every other that's invisible still counts" {
+  var left_out = List<Int>()
+  for code in 0..=0x10ffff {
+    char = Char.of(u32(code)) else continue
+    if unicode.is_default_ignorable(char) or unicode.category(char) is :format | :control {
+      _ = Study(["ab", "a{char}b"]) catch :repeated_condition(_) { left_out.push(code) }
+    }
+  }
+
+  expect left_out == [0xad, 0x61c, 0x200b, 0x200e, 0x200f, 0x2060, 0xfeff]
 }
