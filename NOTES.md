@@ -18,7 +18,8 @@
 6. A report counts exactly the participants who finished and aren't excluded. The completions that
    it asks for are of orders that are still unfinished, and do restore balance.
 7. A call that is refused changes nothing.
-8. A study or a plan that was saved loads again, unchanged, and the same order comes next.
+8. A study or a plan that was saved loads again, unchanged, and the same order comes next. That's
+   so for what an earlier version saved too, even with names that would now be refused.
 9. When nobody is active and a report asks for k completions, the next k newcomers get exactly the
    orders that it lists, so the study is balanced once they finish. That's so whether they enroll
    together or one after another, and if one drops out and is replaced.
@@ -46,13 +47,16 @@
   whichever of its former holders is reinstated first. So in a saved study, the one who holds a
   place needn't be the last who was given it.
 - Someone can be reinstated even if their order isn't short, so a balanced study may stop being so.
-- A reason is blank just when a condition name would be. If both the id and the reason are wrong,
-  the refusal is about the id.
+- A reason is blank if it has nothing but white space, so an invisible character is a reason. If
+  both the id and the reason are wrong, the refusal is about the id.
 - A set is opened when every order is held, without waiting for the holders to finish.
 - Ids are compared exactly, and any text is one. "ann" and "Ann" are two people.
 - Condition names that differ only in case, in surrounding space or in how an accent was typed count
-  as repeats. They're kept as they were written. Invisible characters count, so "cola" with a
-  zero-width space is a second condition beside "cola", and a zero-width space alone isn't blank.
+  as repeats. They're kept as they were written.
+- A new name is also refused if it's a repeat with its invisible characters left in, since loading
+  would refuse it (rule 8). That adds only names in which one of them parts U+0345 from an accent.
+- A loaded study's conditions aren't new to `from_study` or `add_group`, but are to `Study` and
+  `Plan`. A new group is compared with the loaded ones with the invisible characters left out.
 - One condition is allowed, and its set has one order.
 - A study in which nobody has finished counts as balanced. What someone saw isn't counted while
   they're a dropout or excluded.

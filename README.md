@@ -74,8 +74,12 @@ Finishing every opened set takes 1 more.
 Sets, places and positions count from 0, except in the printed report. A refused call fails with a
 `Problem`.
 
-**Condition names** are compared with case ignored, so "AA" and "Aa" are repeats. Invisible
-characters count, so "cola" with a byte-order mark or a zero-width space is another condition.
+**Condition names** are compared with case ignored, so "AA" and "Aa" are repeats. In deciding
+whether a new name is blank or a repeat, the invisible characters that pasted lists carry are left
+out: U+00AD, U+061C, U+200B, U+200E, U+200F, U+2060 and U+FEFF. Other look-alikes still count as
+two, such as a Latin and a Cyrillic "a", or "ab" with and without U+200C. Names are kept exactly as
+they were written. A study or a plan that was saved with names that would now be refused still
+loads, and can be carried on.
 
 **A newcomer** gets the earliest free place, by set and then by place, whose order is *short*. Sets
 that have the same orders are pooled, and an order is short if fewer people in its pool hold it than

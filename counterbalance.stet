@@ -19,6 +19,7 @@ import json { Json }
 import unicode
 import ./balance { has_each_once, has_no_repeats, is_balanced, is_balanced_set }
 import ./layout
+import ./names { visible_key }
 import ./order_set
 import ./pooling
 import ./pools
@@ -67,34 +68,43 @@ pub type Study {
   claim @vacancies.fits(@sets, williams.set_size(@conditions.size))
   claim are_held_by(@vacancies.slots, @roster.holders)
 
-// Starts a study with nobody in it. Two names that differ only in case, or in the space around
-// them, count as one condition that's listed twice.
+// Starts a study with nobody in it. Two names that differ only in case, in the space around them or
+// in the invisible characters that pasted text carries count as one condition that's listed twice.
 pub fn Study.new(conditions: [Text]) -> Study fails Problem {
-  claim succeeds == are_good_names(conditions)
+  claim succeeds == are_new_names(conditions)
   claim if succeeds { result.conditions == conditions and result.sets.is_empty() }
   claim if succeeds {
     every id: Text { result.participant(id) is none }
   }
 
-  check_conditions(conditions)
+  check_conditions(conditions, name => visible_key(name))
+  Study.empty(conditions)
+}
+
+// The same, for conditions that aren't new, and so may look alike.
+fn Study.empty(conditions: [Text]) -> Study fails Problem {
+  claim succeeds == are_good_names(conditions)
+  claim if succeeds { result.conditions == conditions and result.sets.is_empty() }
+
+  check_conditions(conditions, name => unicode.name_key(name))
   Study { conditions, sets: [], roster: Roster(), vacancies: Vacancies() }
 }
 
-fn check_conditions(conditions: [Text]) fails Problem {
-  claim succeeds == are_good_names(conditions)
+fn check_conditions(conditions: [Text], key_of: pure fn(Str) -> Text) fails Problem {
+  claim succeeds == are_told_apart(conditions, name => key_of(name))
   claim if succeeds { conditions.size > 0 and has_no_repeats(conditions) }
 
   if conditions.is_empty() { fail :no_conditions }
   var keys = Set<Text>()
   for at, name in conditions {
-    invariant every earlier in conditions[..at] { keys.has(unicode.name_key(earlier)) }
+    invariant every earlier in conditions[..at] { keys.has(key_of(earlier)) }
     invariant every seen in keys {
-      any earlier in 0..at { unicode.name_key(conditions[earlier]) == seen }
+      any earlier in 0..at { key_of(conditions[earlier]) == seen }
     }
 
-    invariant at == 0 or are_good_names(conditions[..at])
+    invariant at == 0 or are_told_apart(conditions[..at], earlier => key_of(earlier))
 
-    key = unicode.name_key(name)
+    key = key_of(name)
     if key.is_empty() { fail :blank_condition }
     if not keys.add(key) { fail :repeated_condition(name) }
   }
@@ -408,13 +418,22 @@ fn Study.describe(self, id: Str, entry: Entry) -> Participant {
   }
 }
 
-// There's at least one name, none is blank, and no two would be taken for the same.
-pub spec fn are_good_names(conditions: [Text]) -> Bool {
-  conditions.size > 0 and every at, name in conditions {
-    not unicode.name_key(name).is_empty() and every earlier in 0..at {
-      unicode.name_key(conditions[earlier]) != unicode.name_key(name)
-    }
+// There's at least one name, none has an empty key, and no two have the same key.
+pub spec fn are_told_apart(names: [Text], key_of: fn(Text) -> Text) -> Bool {
+  names.size > 0 and every at, name in names {
+    not key_of(name).is_empty()
+      and every earlier in 0..at { key_of(names[earlier]) != key_of(name) }
   }
+}
+
+// None is blank or a repeat, if every invisible character counts.
+pub spec fn are_good_names(names: [Text]) -> Bool {
+  are_told_apart(names, name => unicode.name_key(name))
+}
+
+// Nor is one when the invisible characters that pasted text carries are left out.
+pub spec fn are_new_names(names: [Text]) -> Bool {
+  are_good_names(names) and are_told_apart(names, name => visible_key(name))
 }
 
 // Everyone's id, in the order that they enrolled.

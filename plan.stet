@@ -10,11 +10,14 @@ pub type Plan {
   pub readonly groups: List<Group>,
   // Each group's number, by the key of its name, so that a repeat is found without a search.
   numbers: Map<Text, Size>,
+  // The visible keys of those names. Groups that an earlier version saved can share one.
+  visible_keys: Set<Text>,
   // The number of each person's group, by id, in the order that they enrolled.
   enrolled: Map<Text, Size>,
 }
   claim @groups.size > 0 and every group in @groups { group.study.conditions == @conditions }
   claim indexes_names(@numbers, @groups.map(group => group.name))
+  claim @visible_keys.keys() == first_of_each(@groups.map(group => visible_key(group.name)))
 
   // Each person is in just one group.
   claim every id, number in @enrolled {
@@ -35,8 +38,8 @@ pub type Plan {
 // Starts a plan with nobody in it. Each group is a name and a quota.
 pub fn Plan.new(conditions: [Text], groups: [(Text, Int)]) -> Plan fails Problem {
   claim succeeds
-    == (are_good_names(conditions)
-      and are_good_names(groups.map(group => group.0))
+    == (are_new_names(conditions)
+      and are_new_names(groups.map(group => group.0))
       and every group in groups {
         is_allowed_quota(group.1, williams.set_size(conditions.size))
       })
@@ -52,13 +55,45 @@ pub fn Plan.new(conditions: [Text], groups: [(Text, Int)]) -> Plan fails Problem
   study = Study(conditions)
   (first_name, first_quota) = groups.first() else fail :no_groups
   var plan = Plan.from_study(study, first_name, first_quota)
-  for (name, quota) in groups[1..] { plan.add_group(name, quota) }
+  for done, (name, quota) in groups[1..] {
+    invariant plan.conditions == conditions and plan.groups.size == done + 1
+    invariant every number, group in plan.groups {
+      is_new_group(group, groups[number].0, groups[number].1)
+        and is_allowed_quota(group.quota, plan.set_size())
+    }
+
+    invariant every later in 0..done + 1 {
+      not visible_key(groups[later].0).is_empty() and every earlier in 0..later {
+        visible_key(groups[earlier].0) != visible_key(groups[later].0)
+      }
+    }
+
+    plan.add_group(name, quota)
+  }
+
+  prove groups.map(group => group.0) == plan.groups.map(group => group.name)
+  prove are_good_names(plan.groups.map(group => group.name))
+  prove are_told_apart(groups.map(group => group.0), name => visible_key(name))
   plan
 }
 
 // Starts a plan whose first group is a study that's under way. The quota has to cover its sets.
 pub fn Plan.from_study(take study: Study, name: Str, quota: Int) -> Plan fails Problem {
   claim succeeds == (is_new_name(name, []) and is_good_quota(quota, old study))
+  claim if succeeds {
+    result.groups is [group]
+      and group.name == name
+      and group.quota == quota
+      and identical(group.study, old study)
+  }
+
+  if visible_key(name).is_empty() { fail :blank_group }
+  Plan.of_one_group(study, name, quota)
+}
+
+// The same, for a name that needn't be new.
+fn Plan.of_one_group(take study: Study, name: Str, quota: Int) -> Plan fails Problem {
+  claim succeeds == (is_unused_name(name, []) and is_good_quota(quota, old study))
   claim if succeeds {
     result.groups is [group]
       and group.name == name
@@ -75,6 +110,7 @@ pub fn Plan.from_study(take study: Study, name: Str, quota: Int) -> Plan fails P
     conditions: group.study.conditions,
     groups: [group],
     numbers: Map.of_pairs([(key, 0)]),
+    visible_keys: Set.of([visible_key(name)]),
     enrolled,
   }
 }
@@ -90,11 +126,29 @@ pub fn Plan.add_group(edit self, name: Str, quota: Int) fails Problem {
       and identical(@groups, old @groups + [added])
   }
 
+  key = visible_key(name)
+  if key.is_empty() { fail :blank_group }
+  if @visible_keys.has(key) { fail :repeated_group(name) }
+  @push_group(name, quota)
+}
+
+// The same, for a name that needn't be new.
+fn Plan.push_group(edit self, name: Str, quota: Int) fails Problem {
+  claim succeeds == (is_unused_name(name, old @groups) and is_allowed_quota(quota, @set_size()))
+  claim if fails { identical(self, old self) }
+  claim if succeeds {
+    @conditions == old @conditions
+      and @groups.last() is some(added)
+      and is_new_group(added, name, quota)
+      and identical(@groups, old @groups + [added])
+  }
+
   key = group_key(name)
   if @numbers.has(key) { fail :repeated_group(name) }
-  study = Study(@conditions)
+  study = Study.empty(@conditions)
   @groups.push(Group { name, quota: checked_quota(quota, study), study })
   @numbers[key] = @groups.size - 1
+  @visible_keys.add(visible_key(name))
 }
 
 // Raises or lowers a group's quota. It has to cover the sets that the group has opened.
@@ -289,6 +343,13 @@ fn group_key(name: Str) -> Text fails Problem {
 
 // The name isn't blank, and wouldn't be taken for that of one of these groups.
 pub spec fn is_new_name(name: Text, groups: [Group]) -> Bool {
+  is_unused_name(name, groups)
+    and not visible_key(name).is_empty()
+    and every group in groups { visible_key(group.name) != visible_key(name) }
+}
+
+// The same, if every invisible character counts.
+pub spec fn is_unused_name(name: Text, groups: [Group]) -> Bool {
   not unicode.name_key(name).is_empty()
     and every group in groups { unicode.name_key(group.name) != unicode.name_key(name) }
 }
@@ -338,6 +399,14 @@ spec fn indexes_names(numbers: Map<Text, Size>, names: [Text]) -> Bool {
       and entry.value == number
       and not entry.key.is_empty()
   }
+}
+
+spec fn first_of_each(keys: [Text]) -> [Text] {
+  claim every key: Text { result.has(key) == keys.has(key) }
+
+  last = keys.last() else return []
+  earlier = first_of_each(keys[..keys.size - 1])
+  if earlier.has(last) { earlier } else { earlier + [last] }
 }
 
 spec fn ids_in(enrolled: [MapEntry<Text, Size>], number: Int) -> [Text] {

@@ -51,9 +51,7 @@ pub Plan is StandIn {
       saved_groups_are_good(saved, plan)
     }
 
-    empty = Plan(saved.conditions, saved.groups.map(group => (group.name, group.quota))) catch _ {
-      return none
-    }
+    empty = empty_plan(saved) catch _ { return none }
 
     prove every number, group in empty.groups { group.name == saved.groups[number].name }
     prove every plan: Plan {
@@ -97,8 +95,36 @@ pub Plan is StandIn {
       }
     }
 
+    prove every plan: Plan {
+      if is_saved_plan(saved, plan) {
+        identical(empty.visible_keys.items(), plan.visible_keys.items())
+          and empty.visible_keys == plan.visible_keys
+      }
+    } by {
+      prove empty.groups.map(group => visible_key(group.name))
+        == plan.groups.map(group => visible_key(group.name))
+      prove empty.visible_keys.keys() == plan.visible_keys.keys()
+    }
+
     Plan { ..empty, groups, enrolled }
   }
+}
+
+// The saved groups with nobody in them. Their names aren't new, and so may look alike.
+fn empty_plan(saved: SavedPlan) -> Plan fails Problem {
+  claim succeeds == has_good_groups(saved)
+  claim if succeeds {
+    result.conditions == saved.conditions and result.groups.size == saved.groups.size
+  }
+
+  claim if succeeds {
+    every number, group in result.groups { group.name == saved.groups[number].name }
+  }
+
+  first = saved.groups.first() else fail :no_groups
+  var plan = Plan.of_one_group(Study.empty(saved.conditions), first.name, first.quota)
+  for group in saved.groups[1..] { plan.push_group(group.name, group.quota) }
+  plan
 }
 
 fn saved_member(member: Member) -> SavedMember {

@@ -248,7 +248,7 @@ fn has_fitting_reason(entry: Entry) -> Bool {
   entry.status == :excluded and not is_blank(reason)
 }
 
-// A reason is blank just when a condition's name would be.
+// Unlike in a new name, an invisible character counts in a reason.
 pub fn is_blank(reason: Str) -> Bool { unicode.name_key(reason).is_empty() }
 
 // Only someone active can have dropped out, and only someone who finished can have been excluded.

@@ -218,6 +218,7 @@ internal spec fn only_their_study_changes(
   before.enrolled.get(id) is some(number)
     and after.conditions == before.conditions
     and identical(after.numbers, before.numbers)
+    and identical(after.visible_keys, before.visible_keys)
     and identical(after.enrolled, before.enrolled)
     and after.groups.size == before.groups.size
     and after.groups[number].name == before.groups[number].name

@@ -11,6 +11,13 @@ expect Study(["cola", "\u{200b}"]) fails :blank_condition
 expect Study(["\u{feff}cola", "tonic"]).conditions == ["\u{feff}cola", "tonic"]
 expect Study(["ab", "a\u{200c}b"]).conditions.size == 2
 
+test "names that differ only in case are repeats, even if what's left out would move an accent" {
+  // Loading compares them as they're written, so it would refuse them.
+  (one, other) = ("\u{3b1}\u{345}\u{200b}\u{301}", "\u{3b1}\u{3b9}\u{200b}\u{301}")
+  expect Study([one, other]) fails :repeated_condition(other)
+  expect Plan(["A"], [(one, 1), (other, 1)]) fails :repeated_group(other)
+}
+
 test "a group whose name only looks new, or looks blank, is refused and changes nothing" {
   var plan = Plan(["A", "B"], [("north", 2)])
   expect plan.add_group("north\u{200b}", 2) fails :repeated_group("north\u{200b}")
