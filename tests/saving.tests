@@ -147,3 +147,33 @@ test "any ids and any accepted group names survive saving" (names: List<Text>, i
   loaded = json.decode_saved<Plan>(json.encode(plan))
   expect loaded == plan and loaded.members() == plan.members()
 }
+
+// Why the text is refused, or none if it loads.
+fn study_refusal(text: Str) -> Text? {
+  _ = json.decode_saved<Study>(text) catch error { return "{error}" }
+  none
+}
+
+fn plan_refusal(text: Str) -> Text? {
+  _ = json.decode_saved<Plan>(text) catch error { return "{error}" }
+  none
+}
+
+test "a study whose people were sorted by id is refused for their sequence" {
+  start = `{"conditions":["A","B"],"sets":[[["A","B"],["B","A"]]],"participants":[`
+  ann = `{"id":"ann","status":"active","set":0,"place":1}`
+  zoe = `{"id":"zoe","status":"active","set":0,"place":0}`
+  expect study_refusal("{start}{zoe},{ann}]}") is none
+  expect study_refusal("{start}{ann},{zoe}]}") is some(message)
+    and message.contains("in the order that they enrolled")
+}
+
+test "a plan whose people were sorted by id is refused for their sequence" {
+  start = `{"conditions":["A","B"],`
+    + `"groups":[{"name":"north","quota":2,"sets":[[["A","B"],["B","A"]]]}],"participants":[`
+  ann = `{"id":"ann","group":"north","status":"active","set":0,"place":1}`
+  zoe = `{"id":"zoe","group":"north","status":"active","set":0,"place":0}`
+  expect plan_refusal("{start}{zoe},{ann}]}") is none
+  expect plan_refusal("{start}{ann},{zoe}]}") is some(message)
+    and message.contains("in the order that they enrolled")
+}
