@@ -1,5 +1,6 @@
 import counterbalance { Plan, Study }
 import json
+import random
 
 const saved = `{"conditions":["A","B"],"sets":[[["A","B"],["B","A"]]],"participants":[`
   + `{"id":"ann","status":"abandoned","set":0,"place":0},`
@@ -177,3 +178,48 @@ test "a plan whose people were sorted by id is refused for their sequence" {
   expect plan_refusal("{start}{ann},{zoe}]}") is some(message)
     and message.contains("in the order that they enrolled")
 }
+
+type Crowd = Int where 2 <= it <= 8
+
+// Rearranges the people in a saved study or plan, whose ids have no braces.
+fn with_people_shuffled(text: Str, edit rng: random.Rng) -> Text {
+  (start, rest) = text.cut_text(`"participants":[{`)
+  list = rest else panic("someone has enrolled")
+  var people = list.trim_suffix("}]}").split_text("},\{").map(person => "{person}")
+  rng.shuffle(edit people)
+  "{start}\"participants\":[\{{people.join("},\{")}}]}"
+}
+
+test "however people are rearranged, a refusal says how to list them" (crowd: Crowd, seed: u8) {
+  var plan = Plan(["A", "B"], [("north", 8), ("south", 8)]), rng = random.new(seed)
+  for number in 0..crowd {
+    group = if number > 0 and rng.below(3) == 0 { "south" } else { "north" }
+    id = plan.enroll("{number}", group, limit => rng.below(limit)).id
+    if rng.below(3) == 0 { plan.abandon(id) }
+  }
+
+  for refusal in [
+    study_refusal(with_people_shuffled(json.encode(plan.groups[0].study), edit rng)),
+    plan_refusal(with_people_shuffled(json.encode(plan), edit rng)),
+  ] {
+    if refusal is some(message) { expect message.contains("in the order that they enrolled") }
+  }
+}
+
+test "a file whose sets are sound is refused in words that name what's wrong with it" {
+  (good, bad, words) = each(
+    (`"B"`, `"a"`, "no name blank or repeated"),
+    (`"B"`, `" "`, "no name blank or repeated"),
+    (`"active"`, `"excluded"`, "a reason for just those who were excluded"),
+    (`"active"`, `"active","reason":"late"`, "a reason for just those who were excluded"),
+  )
+
+  expect study_refusal(saved.replace(good, bad)) is some(message) and message.contains(words)
+  expect plan_refusal(saved_plan.replace(good, bad)) is some(message) and message.contains(words)
+}
+
+expect study_refusal(saved.replace(`"cy"`, `"ann"`)) is some(message)
+  and message.contains("nobody twice")
+
+expect plan_refusal(saved_plan.replace(`"east"`, `"North"`)) is some(message)
+  and message.contains("no name blank or repeated")
