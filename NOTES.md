@@ -68,8 +68,8 @@
   Arabic's tatweel. Its punctuation, symbols and accents alone don't get a name the marks.
 - Opening a set draws n - 1 numbers to shuffle the n conditions, and then one fewer than the set's
   size to shuffle its orders. The same numbers always give the same orders.
-- `participants()`, a saved study and a saved plan list people in the order that they enrolled.
-  Loading depends on that order.
+- A saved file that breaks a rule is refused with one message that lists them all. It doesn't say
+  which was broken.
 - In a printed heading, a group's name is spelled as a condition's is in the tables: a control
   character shows as U+FFFD, and nothing is quoted.
 - A group's name is checked before its quota. A quota that isn't allowed is refused as that, with

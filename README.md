@@ -74,6 +74,9 @@ Finishing every opened set takes 1 more.
 Sets, places and positions count from 0, except in the printed report. A refused call fails with a
 `Problem`.
 
+**A saved study or plan** has to list its people in the order that they enrolled. If you sort them,
+say by id, it may be refused.
+
 **Condition names** are compared with case ignored, so "AA" and "Aa" are repeats. In deciding
 whether a new name is blank or a repeat, the invisible characters that pasted lists carry are left
 out: U+00AD, U+061C, U+200B, U+200E, U+200F, U+2060 and U+FEFF. Other look-alikes still count as

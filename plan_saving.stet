@@ -37,7 +37,9 @@ pub Plan is StandIn {
     }
   }
 
-  rejection = "must be a plan whose groups are sound studies within their quotas, with nobody twice"
+  rejection = "must be a plan whose groups are sound studies within their quotas, "
+    + "with nobody twice, people listed in the order that they enrolled, "
+    + "a reason for just those who were excluded, and no name blank or repeated"
 
   fn from_stand_in(take saved: SavedPlan) -> Plan? {
     // Whatever was saved comes back as it was.

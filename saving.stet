@@ -28,7 +28,9 @@ pub Study is StandIn {
     SavedStudy { conditions: @conditions, sets: @sets, participants }
   }
 
-  rejection = "must be a study whose sets are balanced and whose participants fit them"
+  rejection = "must be a study whose sets are balanced and whose participants fit them, "
+    + "with nobody twice, people listed in the order that they enrolled, "
+    + "a reason for just those who were excluded, and no name blank or repeated"
 
   fn from_stand_in(take saved: SavedStudy) -> Study? {
     // Whatever was saved comes back as it was.
