@@ -308,6 +308,10 @@ their id, exactly as it was written, so "ann" and "Ann" are two people.
 - Finishing just the `needed_orders` restores balance. No order is listed more often than it's
   unfinished, and the list is empty just when the study is balanced. `completions_to_balance()` is
   its length. A shorter list may do, and that recruits get these orders is only tested.
+- Enrolling `to_enroll()` people opens no set, and brings that number to 0. Completions leave it
+  there, and once nobody is active the study is balanced.
+- `under_way` marks an order just as often as active people have it, up to the times that it's
+  listed, earliest first. Printing the marks and the numbers is only tested.
 
 **Plans**
 
@@ -332,13 +336,14 @@ their id, exactly as it was written, so "ann" and "Ann" are two people.
 - Every study that `json.encode` saves is read back unchanged, with its participants in the same
   sequence, by `json.decode_saved`, `json.decode` and `json.try_decode`. So loading never changes
   which place goes next. A new set's orders depend on your random numbers, which aren't saved.
-- A study that loads has the sets and the participants that were read, and keeps the rules above.
+- A study that loads has the sets and the participants that were read, and keeps the rules above,
+  except that names may differ only by invisible characters, or have nothing else. So may a plan's.
 - Every plan that `json.encode` saves is read back unchanged by `json.decode_saved` and
   `json.try_decode`, reasons included. A plan that loads keeps the rules above.
 
 **Conditions**
 
-- A list of conditions is accepted just when it isn't empty, and no name is blank or repeated.
+- A new list of conditions is accepted just when it isn't empty, and no name is blank or repeated.
 
 **Panics**
 
@@ -368,11 +373,16 @@ The proofs take the claims of Stet's own libraries as given.
 - That each place in a set gets every order equally often: over every draw for 1 to 4 conditions,
   and over every shuffle of the conditions for 5 to 7.
 - Which names of conditions or groups count as blank or as repeats, and which reasons are blank.
-  That's left to `unicode.name_key`.
+  That's left to `unicode.name_key`, and for a new name, to the code that leaves out the seven
+  invisible characters.
+- That what an earlier version saved still loads, look-alike names included.
+- Which names are printed between U+2068 and U+2069, for every character of Unicode, and that the
+  marks move nothing else. How a screen shows them is up to its support for Unicode's rules.
 - That a group's recruits get its `needed_orders`, and that a plan agrees with separate studies that
   are given the same random numbers.
-- The printed reports, and which `Problem` a refused call gives, apart from a plan's `enroll` and a
-  study's `reinstate`. That `:place_taken` names the right holder is only tested too.
+- The printed reports, what a refused file's message says, and which `Problem` a refused call
+  gives, apart from a plan's `enroll` and a study's `reinstate`. That `:place_taken` names the right
+  holder is only tested too.
 - Size: test/large.stet enrolls 100,000 people with 12 conditions, replaces a fifth of them, and
   reports, saves and loads, in about a second. Taking back a dropout and an exclusion for each of
   them takes about 0.3 s. test/large_plan.stet does the like for plans, where enrolling and

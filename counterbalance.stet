@@ -322,6 +322,8 @@ pub fn Study.report(self) -> Report {
     result.needed_orders.count_of(order) <= unfinished.count_of(order)
   }
 
+  claim marks_active_orders(result.under_way, result.needed_orders, @participants())
+
   people = @participants()
   proof finished_and_unfinished_are_all(self, people)
   proof balance.whole_sets_are_balanced(@sets, @conditions)
@@ -361,13 +363,26 @@ pub fn Study.report(self) -> Report {
 
 // Each active person marks the earliest copy of their order that has no mark yet.
 fn mark_under_way(needed_orders: [Order], people: [Participant]) -> List<Bool> {
+  claim marks_active_orders(result, needed_orders, people)
+
+  if needed_orders.is_empty() { return [] }
   var marks_left = Map<[Text], Int>()
-  for person in people {
+  for done, person in people {
+    invariant every order in needed_orders {
+      (marks_left.get(order) else 0) == active_with(people[..done], order)
+    }
+
     if person.status == :active { marks_left.increment(person.order) }
   }
 
   var marks = List<Bool>()
-  for order in needed_orders {
+  for done, order in needed_orders {
+    invariant marks_active_orders(marks, needed_orders[..done], people)
+    invariant every other in needed_orders {
+      (marks_left.get(other) else 0)
+        == max(active_with(people, other) - needed_orders[..done].count_of(other), 0)
+    }
+
     if edit marks_left.get(order) is some(left) and left > 0 {
       left -= 1
       marks.push(true)
@@ -448,6 +463,17 @@ pub spec fn has_finisher(people: [Participant], set: Int, place: Int) -> Bool {
   any person in people {
     person.status == :completed and person.set == set and person.place == place
   }
+}
+
+// A line is marked just if more active people have its order than there are earlier lines for it.
+pub spec fn marks_active_orders(marks: [Bool], orders: [Order], people: [Participant]) -> Bool {
+  marks.size == orders.size and every at, order in orders {
+    marks[at] == (orders[..at].count_of(order) < active_with(people, order))
+  }
+}
+
+pub spec fn active_with(people: [Participant], order: Order) -> Int {
+  people.count(person => person.status == :active and person.order == order)
 }
 
 // Someone has finished each of this set's orders.

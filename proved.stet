@@ -2,7 +2,8 @@
 
 import json
 import ./balance { is_balanced }
-import ./counterbalance { Group, Participant, Plan, Problem, Study, with_status }
+import ./counterbalance { Group, Order, Participant, Plan, Problem, Study }
+import ./counterbalance { active_with, marks_active_orders, with_status }
 
 // Of those who have the same place in a set, all but one have dropped out or been excluded.
 pub proof fn an_order_has_one_holder(study: Study, id: Text, other_id: Text) {
@@ -56,6 +57,69 @@ pub fn a_recruit_closes_the_gap(edit study: Study, id: Str) -> Bool {
   before.completions_to_finish == before.active
     or (after.completions_to_finish == before.completions_to_finish
       and after.active == before.active + 1)
+}
+
+// Enrolling the number that a report says to enroll opens no set, and leaves nobody to enroll.
+pub fn enrolling_by_a_report_opens_no_set(edit study: Study, ids: [Text]) -> Bool {
+  claim if succeeds { result }
+
+  before = study.report()
+  if ids.size != before.to_enroll() { return true }
+  sets = study.sets.size
+  for done, id in ids {
+    invariant study.sets.size == sets and left_to_enroll(study) == ids.size - done
+
+    _ = study.report()  // Its claims say that a place is free.
+    _ = study.enroll(id, limit => Random.below(limit))
+  }
+
+  study.sets.size == sets and study.report().to_enroll() == 0
+}
+
+spec fn left_to_enroll(study: Study) -> Int {
+  people = study.participants()
+  study.sets.size * study.set_size()
+    - people.count(person => person.status == :completed)
+    - people.count(person => person.status == :active)
+}
+
+// Finishing doesn't change that number, so once those who are active finish, there's balance.
+pub fn finishing_leaves_the_number_to_enroll(edit study: Study, id: Str) -> Bool {
+  claim if succeeds { result }
+
+  before = study.report()
+  spec people = study.participants()
+  study.complete(id)
+  proof one_more_has_finished(people, study.participants(), id)
+  after = study.report()
+  after.to_enroll() == before.to_enroll()
+    and (after.to_enroll() > 0 or after.active > 0 or after.is_balanced)
+}
+
+// An order is marked as often as active people have it, up to the times that it's listed.
+pub proof fn marks_match_active_people(study: Study, order: Order) {
+  claim if study.report() returns report {
+    marked_count(report.under_way, report.needed_orders, order)
+      == min(active_with(study.participants(), order), report.needed_orders.count_of(order))
+  }
+
+  if study.report() returns report {
+    count_marks(report.under_way, report.needed_orders, study.participants(), order)
+  }
+}
+
+pub spec fn marked_count(marks: [Bool], orders: [Order], order: Order) -> Int {
+  range_list(0, orders.size).count(at => marks.get(at) == true and orders.get(at) == order)
+}
+
+proof fn count_marks(marks: [Bool], orders: [Order], people: [Participant], order: Order) {
+  require marks_active_orders(marks, orders, people)
+
+  claim marked_count(marks, orders, order)
+    == min(active_with(people, order), orders.count_of(order))
+
+  last = orders.size - 1
+  if last >= 0 { count_marks(marks[..last], orders[..last], people, order) }
 }
 
 // Each completion takes one off both numbers.
