@@ -70,6 +70,40 @@ fn replace_a_fifth(condition_count: Int, enrollments: Int) {
   )
 }
 
+// A third of everyone is still active when the report is printed and followed.
+fn recruit_while_active(condition_count: Int, enrollments: Int) {
+  start = Clock.monotonic()
+  var study = Study(List.filled_by(condition_count, number => "\u{5ea}\u{5d4} {number}"))
+  var rng = random.new(4)
+  for number in 0..enrollments { _ = study.enroll("{number}", limit => rng.below(limit)) }
+  for number in 0..enrollments {
+    match rng.below(3) {
+      0 => study.abandon("{number}")
+      1 => study.complete("{number}")
+      else => {}
+    }
+  }
+
+  report = study.report()
+  if "{report}".count(" (under way)\n") != report.under_way.count(is_marked => is_marked) {
+    fail Wrong { what: "the printed marks aren't the report's" }
+  }
+
+  sets = study.sets.size
+  for number in 0..report.to_enroll() { _ = study.enroll("late {number}", _ => 0) }
+  for person in study.participants() {
+    if person.status == :active { study.complete(person.id) }
+  }
+
+  if study.sets.size != sets or not study.report().is_balanced {
+    fail Wrong { what: "enrolling by the report didn't finish it" }
+  }
+
+  Console.print(
+    "{condition_count} conditions, a third of {enrollments} active: {Clock.monotonic() - start}"
+  )
+}
+
 // Everyone is marked as a dropout, and later excluded, by mistake. Each is taken back at once,
 // which mustn't take a search for the next free place.
 fn take_back_mistakes(condition_count: Int, enrollments: Int) {
@@ -103,6 +137,8 @@ fn main() {
   run(301, 2_000)
   replace_a_fifth(2, 100_000)
   replace_a_fifth(12, 100_000)
+  recruit_while_active(2, 100_000)
+  recruit_while_active(12, 100_000)
   take_back_mistakes(2, 100_000)
   take_back_mistakes(12, 100_000)
 }
