@@ -1,11 +1,11 @@
 # Notes
 
 ## Open questions
-- What should reinstating do once the person's place has gone to a replacement? The ticket doesn't
-  say. Two holders would break rules 5 and 11, the replacement can't lose the place (rule 5), and
-  the person can't get another (rule 13). So it's refused, as `:place_taken`, for as long as the
-  replacement is active or completed. That's so even if the same order is free in another set, or
-  the group has room.
+- Should a name whose only right-to-left characters are punctuation or symbols, such as "؟" or "﷼",
+  be isolated too? The rule names letters and digits, so it isn't, and a screen can still reverse
+  its row.
+- Should a name that ends in "(under way)" be quoted in a printed order? It isn't, so a line that
+  ends with it looks marked. The report's `under_way` is right either way.
 
 ## Rules that must always hold
 1. In every completed set, each condition fills each position equally often.
@@ -65,7 +65,7 @@
 - A printed report shows a control character in a name, such as a line ending, as U+FFFD.
 - In a printed order, a name that has a comma or begins with `"` is quoted, as a JSON string.
 - A right-to-left script's letters and digits include its other numerals, such as Rumi's, and
-  Arabic's tatweel. Its punctuation, symbols and accents alone don't get a name the marks.
+  Arabic's tatweel.
 - Opening a set draws n - 1 numbers to shuffle the n conditions, and then one fewer than the set's
   size to shuffle its orders. The same numbers always give the same orders.
 - A saved file that breaks a rule is refused with one message that lists them all. It doesn't say

@@ -95,7 +95,8 @@ below `limit`, and it's called only when a set is opened. Pass `limit => Random.
 orders that nobody can predict, or `limit => rng.below(limit)`, with `var rng = random.new(seed)`,
 for ones that you can reproduce. If your closure fails, so does `enroll`. A saved study doesn't
 include your generator, so save `rng` with it, which `json.encode` can do. Starting from the same
-seed in each run would repeat the same sets.
+seed in each run would repeat the same sets. A tool that rounds long numbers, as JavaScript's
+`JSON.parse` does, changes a saved generator. It still loads, but gives other orders from then on.
 
 **A report** counts only those who finished and weren't excluded. If anyone was, its first line ends
 like `, 1 excluded`. Its `position_counts[c][p]` is how many had condition c in position p, and
@@ -253,7 +254,8 @@ They keep their order, their group and their position in the list of people, and
 drop out or be excluded as usual. No trace is kept of the mistake.
 
 **Correct it before you enroll anyone else,** since a newcomer may be given the freed place, and a
-place has only one holder.
+place has only one holder. While someone else holds it, reinstating is refused, even if the group
+has room or the same order is free elsewhere.
 
 | Refusal | When |
 |-|-|
@@ -261,6 +263,10 @@ place has only one holder.
 | `:already_active(id)` | They're active. |
 | `:already_completed(id)` | They count as completed. |
 | `:place_taken(id, holder)` | `holder` has their place now, and is active or completed. If `holder` drops out or is excluded, the place is free again. |
+
+**An enrollment can't be taken back,** so check the id and the group first. Someone who's put in the
+wrong group can be marked as a dropout, but can never join the right one. A set that was opened for
+them stays open, and the quota has to cover it.
 
 ## What's proved
 
