@@ -1,12 +1,5 @@
 # Notes
 
-## Open questions
-- Should a name whose only right-to-left characters are punctuation or symbols, such as "؟" or "﷼",
-  be isolated too? The rule names letters and digits, so it isn't, and a screen can still reverse
-  its row.
-- Should a name that ends in "(under way)" be quoted in a printed order? It isn't, so a line that
-  ends with it looks marked. The report's `under_way` is right either way.
-
 ## Rules that must always hold
 1. In every completed set, each condition fills each position equally often.
 2. In every completed set, each condition directly follows each other condition equally often.

@@ -114,6 +114,10 @@ listed them. It says what's missing in two ways:
 to right. A condition's or group's name that has a letter or digit of such a script is printed
 between U+2068 and U+2069, outside any quotes. Those marks take no width, and appear nowhere else.
 
+**Two kinds of name can mislead in a printed report.** One whose only right-to-left characters are
+punctuation or symbols isn't isolated, so a screen can reverse its row. One that ends in
+"(under way)" isn't quoted, so a line that ends with it looks marked, though `under_way` is right.
+
 **With nobody active, you can recruit by either number,** replacing anyone who drops out or is
 excluded:
 
