@@ -68,6 +68,11 @@ test "an Arabic digit gets the marks, and a name in a left-to-right script doesn
     .contains("\n  1, [\u{661}], 茶, thé\n")
 }
 
+test "right-to-left punctuation and symbols don't get the marks" {
+  printed = "{one_short(["\u{61f}", "\u{fdfc}"]).report()}"
+  expect not printed.contains("\u{2068}") and not printed.contains("\u{2069}")
+}
+
 const right_to_left_scripts: List<Script> = [
   :adlam,
   :arabic,

@@ -166,3 +166,29 @@ test "seven characters are left out, and every other that's invisible still coun
 
   expect left_out == [0xad, 0x61c, 0x200b, 0x200e, 0x200f, 0x2060, 0xfeff]
 }
+
+test "where two things are wrong, the earlier is refused, and a group's name before its quota" {
+  expect Study(["A", "a", ""]) fails :repeated_condition("a")
+  expect Study(["\u{200b}", "A", "a"]) fails :blank_condition
+  expect Plan(["A", "B"], [("north", 3), ("", 2)]) fails :bad_quota(3, 2)
+  repeat = "north\u{200b}"
+  expect Plan(["A", "B"], [("north", 2), (repeat, 3)]) fails :repeated_group(repeat)
+  expect Plan.from_study(Study(["A", "B"]), "\u{200b}", 3) fails :blank_group
+}
+
+test "a saved group that looks blank can be used, but no new group may look like a saved one" {
+  var plan = json.decode_saved<Plan>(
+    `{"conditions":["A","B"],"groups":[{"name":"\u200b","quota":2,"sets":[]},`
+      + `{"name":"north\u200e","quota":2,"sets":[]}],"participants":[]}`
+  )
+  expect plan.add_group("North", 2) fails :repeated_group("North")
+  expect plan.add_group("\u{200b}", 2) fails :blank_group
+  expect plan.enroll("x", "north", limit => limit - 1) fails :unknown_group("north")
+
+  newcomer = plan.enroll("x", "\u{200b}", limit => limit - 1)
+  expect (newcomer.set, newcomer.place) == (0, 0)
+  plan.set_quota("\u{200b}", 4)
+  plan.add_group("south", 2)
+  expect plan.groups.map(group => group.quota) == [4, 2, 2]
+  expect json.decode_saved<Plan>(json.encode(plan)) == plan
+}

@@ -250,3 +250,55 @@ test "recruiting by a report works for balanced sets that aren't Williams's" (se
   recruit_by_report(edit study, [])
   expect json.decode_saved<Study>(json.encode(study)) == study
 }
+
+// As `study_with`, for four conditions, but one set has other orders than the rest.
+fn study_of_two_pools(conditions: [Text], fates: Str, odd_set: Int) -> Study {
+  var study = Study(conditions), numbers: List<Int> = [3, 2, 0, 3, 2, 1]
+  for at, _ in fates.bytes {
+    _ = study.enroll("p{at + 1}", limit => if at / 4 == odd_set {
+      numbers.remove(0)
+    } else {
+      limit - 1
+    })
+  }
+
+  for at, fate in fates.bytes {
+    if fate == 'c' { study.complete("p{at + 1}") }
+    if fate == 'x' { study.abandon("p{at + 1}") }
+  }
+
+  study
+}
+
+fn spelled_out(orders: [Order]) -> Text { orders.map(order => order.join("")).join(" ") }
+
+test "needed orders are listed pool by pool, and recruits get the free ones by set and place" {
+  study = study_of_two_pools(["A", "B", "C", "D"], "xcxx" + "xxca", 0)
+  expect study.sets.map(orders => spelled_out(orders))
+    == ["BADC ACBD CDAB DBCA", "ABDC BCAD CDBA DACB"]
+  ending = """
+    Not balanced. 6 more completions would restore balance:
+      B, A, D, C
+      C, D, A, B
+      D, B, C, A
+      A, B, D, C
+      B, C, A, D
+      D, A, C, B (under way)
+    Finishing every opened set takes 6 more: 1 under way, 5 to enroll.
+    """
+
+  expect "{study.report()}".ends_with("\n\n{ending}")
+  var loaded = json.decode_saved<Study>(json.encode(study))
+  expect List.filled_by(5, number => join(edit loaded, "p{9 + number}"))
+    == [(0, 0, "BADC"), (0, 2, "CDAB"), (0, 3, "DBCA"), (1, 0, "ABDC"), (1, 1, "BCAD")]
+}
+
+test "a pool's needed orders are sorted by name, however the conditions were listed" {
+  study = study_of_two_pools(["D", "C", "B", "A"], "cxxx" + "cxxa" + "ca", 1)
+  expect study.sets.map(orders => spelled_out(orders))
+    == ["DCAB CBDA BACD ADBC", "CDAB DBCA BADC ACBD", "DCAB CBDA BACD ADBC"]
+  report = study.report()
+  expect spelled_out(report.needed_orders) == "ADBC ADBC BACD BACD CBDA CBDA ACBD BADC DBCA"
+  expect report.under_way == [false, false, false, false, true, false, true, false, false]
+  expect report.to_enroll() == 7
+}

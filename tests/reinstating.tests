@@ -1,6 +1,6 @@
 // A dropout or an exclusion can be taken back, so long as the person's place is free.
 
-import counterbalance { Participant, Study }
+import counterbalance { Participant, Plan, Study }
 import json
 
 // Enrolls p1, p2 and so on, in sets that are all AB, BA.
@@ -116,4 +116,17 @@ test "a place that's free again goes to whichever of its former holders is reins
   expect loaded == study and loaded.participants() == study.participants()
   expect loaded.reinstate(second) fails :place_taken(second, first)
   expect join(edit loaded, "p4") == (1, 0, "AB")
+}
+
+test "reinstating someone in a plan doesn't change the study that the plan was made from" {
+  var study = finished_study_of(2)
+  for id in ["p1", "p2"] { study.exclude(id, "late") }
+  expect "{study.report()}".ends_with("\n\nBalanced.\nFinishing every opened set takes 2 more.")
+
+  var plan = Plan.from_study(study, "pilot", 2)
+  _ = plan.reinstate("p1")
+  expect "{plan.report()}".starts_with("pilot: open, 1 of 2 completed, 1 to recruit\n")
+  report = plan.report().groups[0].report
+  expect not report.is_balanced and report.needed_orders == [["B", "A"]]
+  expect study.participants().map(person => person.status) == [:excluded, :excluded]
 }

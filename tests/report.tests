@@ -64,3 +64,33 @@ test "a group's name is printed as a condition's is in the tables" {
   spelled = lines[5].trim_suffix("0").trim_end()
   expect lines[0] == "{spelled}: open, 0 of 1 completed, 1 to recruit"
 }
+
+test "a study of one condition draws no number, and its columns widen for a count of 10" {
+  var study = Study(["solo"])
+  for number in 1..=11 {
+    _ = study.enroll("p{number}", _ => panic("there's nothing to shuffle"))
+  }
+
+  for number in 1..=10 { study.complete("p{number}") }
+  study.abandon("p11")
+  expect "{study.report()}" == """
+    10 completed, 0 active, 1 abandoned
+
+    Position   1
+    solo      10
+
+    Followed by  solo
+    solo            0
+
+    Balanced.
+    Finishing every opened set takes 1 more.
+    """
+
+  newcomer = study.enroll("p12", _ => panic("no set is needed"))
+  expect (newcomer.set, newcomer.place) == (10, 0)
+}
+
+test "a name that ends in (under way) isn't quoted, so its line looks marked" {
+  report = first_report(["B (under way)", "A"])
+  expect "{report}".contains("\n  A, B (under way)\n") and report.under_way == [false]
+}

@@ -17,6 +17,18 @@ test "a study is saved as its conditions, its sets and its participants" {
   expect json.decode_saved<Study>(saved) == study
 }
 
+test "a study loads with its fields in any sequence and a null reason, and is saved as usual" {
+  var study = json.decode_saved<Study>(
+    `{"participants":[{"place":0,"reason":null,"set":0,"status":"active","id":"ann"}],`
+      + `"sets":[[["B","A"],["A","B"]]],"conditions":["A","B"]}`
+  )
+  expect json.encode(study)
+    == `{"conditions":["A","B"],"sets":[[["B","A"],["A","B"]]],`
+      + `"participants":[{"id":"ann","status":"active","set":0,"place":0}]}`
+  newcomer = study.enroll("bo", limit => limit - 1)
+  expect newcomer.order == ["A", "B"] and (newcomer.set, newcomer.place) == (0, 1)
+}
+
 test "a saved study that breaks a rule is refused" {
   (good, bad) = each(
     (`"conditions":["A","B"]`, `"conditions":[]`),
