@@ -16,10 +16,9 @@ part group, plan, plan_report, plan_saving, saving
 part proofs/counterbalance, proofs/next_slot, proofs/plan
 
 import json { Json }
-import unicode
 import ./balance { has_each_once, has_no_repeats, is_balanced, is_balanced_set }
 import ./layout
-import ./names { visible_key }
+import ./names { GroupNames, all_meet_new_rule, all_meet_saved_rule, meets_new_rule }
 import ./order_set
 import ./pooling
 import ./pools
@@ -54,7 +53,7 @@ pub type Study {
   vacancies: Vacancies,
 }
   claim @conditions.size > 0 and has_no_repeats(@conditions)
-  claim are_good_names(@conditions)
+  claim all_meet_saved_rule(@conditions)
 
   // Every set is balanced, and none of its orders has a condition twice.
   claim every orders in @sets {
@@ -71,43 +70,22 @@ pub type Study {
 // Starts a study with nobody in it. Two names that differ only in case, in the space around them or
 // in the invisible characters that pasted text carries count as one condition that's listed twice.
 pub fn Study.new(conditions: [Text]) -> Study fails Problem {
-  claim succeeds == are_new_names(conditions)
+  claim succeeds == all_meet_new_rule(conditions)
   claim if succeeds { result.conditions == conditions and result.sets.is_empty() }
   claim if succeeds {
     every id: Text { result.participant(id) is none }
   }
 
-  check_conditions(conditions, name => visible_key(name))
+  names.check_new_conditions(conditions)
   Study.empty(conditions)
 }
 
-// The same, for conditions that aren't new, and so may look alike.
-fn Study.empty(conditions: [Text]) -> Study fails Problem {
-  claim succeeds == are_good_names(conditions)
-  claim if succeeds { result.conditions == conditions and result.sets.is_empty() }
+fn Study.empty(conditions: [Text]) -> Study {
+  proved require all_meet_saved_rule(conditions)
 
-  check_conditions(conditions, name => unicode.name_key(name))
+  claim result.conditions == conditions and result.sets.is_empty()
+
   Study { conditions, sets: [], roster: Roster(), vacancies: Vacancies() }
-}
-
-fn check_conditions(conditions: [Text], key_of: pure fn(Str) -> Text) fails Problem {
-  claim succeeds == are_told_apart(conditions, name => key_of(name))
-  claim if succeeds { conditions.size > 0 and has_no_repeats(conditions) }
-
-  if conditions.is_empty() { fail :no_conditions }
-  var keys = Set<Text>()
-  for at, name in conditions {
-    invariant every earlier in conditions[..at] { keys.has(key_of(earlier)) }
-    invariant every seen in keys {
-      any earlier in 0..at { key_of(conditions[earlier]) == seen }
-    }
-
-    invariant at == 0 or are_told_apart(conditions[..at], earlier => key_of(earlier))
-
-    key = key_of(name)
-    if key.is_empty() { fail :blank_condition }
-    if not keys.add(key) { fail :repeated_condition(name) }
-  }
 }
 
 // How many completions make up a set: as many as there are conditions, or twice as many if that's
@@ -431,24 +409,6 @@ fn Study.describe(self, id: Str, entry: Entry) -> Participant {
     order: @sets[set][place],
     reason: entry.reason,
   }
-}
-
-// There's at least one name, none has an empty key, and no two have the same key.
-pub spec fn are_told_apart(names: [Text], key_of: fn(Text) -> Text) -> Bool {
-  names.size > 0 and every at, name in names {
-    not key_of(name).is_empty()
-      and every earlier in 0..at { key_of(names[earlier]) != key_of(name) }
-  }
-}
-
-// None is blank or a repeat, if every invisible character counts.
-pub spec fn are_good_names(names: [Text]) -> Bool {
-  are_told_apart(names, name => unicode.name_key(name))
-}
-
-// Nor is one when the invisible characters that pasted text carries are left out.
-pub spec fn are_new_names(names: [Text]) -> Bool {
-  are_good_names(names) and are_told_apart(names, name => visible_key(name))
 }
 
 // Everyone's id, in the order that they enrolled.

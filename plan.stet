@@ -8,16 +8,12 @@ pub type Plan {
   pub readonly conditions: List<Text>,
   // In the order that they were added. A group's number is its index here.
   pub readonly groups: List<Group>,
-  // Each group's number, by the key of its name, so that a repeat is found without a search.
-  numbers: Map<Text, Size>,
-  // The visible keys of those names. Groups that an earlier version saved can share one.
-  visible_keys: Set<Text>,
+  name_index: GroupNames,
   // The number of each person's group, by id, in the order that they enrolled.
   enrolled: Map<Text, Size>,
 }
   claim @groups.size > 0 and every group in @groups { group.study.conditions == @conditions }
-  claim indexes_names(@numbers, @groups.map(group => group.name))
-  claim @visible_keys.keys() == first_of_each(@groups.map(group => visible_key(group.name)))
+  claim @name_index.indexes(@groups.map(group => group.name))
 
   // Each person is in just one group.
   claim every id, number in @enrolled {
@@ -37,12 +33,11 @@ pub type Plan {
 
 // Starts a plan with nobody in it. Each group is a name and a quota.
 pub fn Plan.new(conditions: [Text], groups: [(Text, Int)]) -> Plan fails Problem {
+  spec given = groups.map(group => group.0)
   claim succeeds
-    == (are_new_names(conditions)
-      and are_new_names(groups.map(group => group.0))
-      and every group in groups {
-        is_allowed_quota(group.1, williams.set_size(conditions.size))
-      })
+    == (all_meet_new_rule(conditions) and all_meet_new_rule(given) and every group in groups {
+      is_allowed_quota(group.1, williams.set_size(conditions.size))
+    })
 
   claim if succeeds {
     result.conditions == conditions and result.groups.size == groups.size
@@ -62,24 +57,19 @@ pub fn Plan.new(conditions: [Text], groups: [(Text, Int)]) -> Plan fails Problem
         and is_allowed_quota(group.quota, plan.set_size())
     }
 
-    invariant every later in 0..done + 1 {
-      not visible_key(groups[later].0).is_empty() and every earlier in 0..later {
-        visible_key(groups[earlier].0) != visible_key(groups[later].0)
-      }
-    }
+    invariant all_meet_new_rule(given[..done + 1])
 
+    prove plan.groups.map(group => group.name) == given[..done + 1]
+    proof names.new_rule_goes_name_by_name(given, done + 1)
     plan.add_group(name, quota)
   }
 
-  prove groups.map(group => group.0) == plan.groups.map(group => group.name)
-  prove are_good_names(plan.groups.map(group => group.name))
-  prove are_told_apart(groups.map(group => group.0), name => visible_key(name))
   plan
 }
 
 // Starts a plan whose first group is a study that's under way. The quota has to cover its sets.
 pub fn Plan.from_study(take study: Study, name: Str, quota: Int) -> Plan fails Problem {
-  claim succeeds == (is_new_name(name, []) and is_good_quota(quota, old study))
+  claim succeeds == (meets_new_rule(name, []) and is_good_quota(quota, old study))
   claim if succeeds {
     result.groups is [group]
       and group.name == name
@@ -87,37 +77,20 @@ pub fn Plan.from_study(take study: Study, name: Str, quota: Int) -> Plan fails P
       and identical(group.study, old study)
   }
 
-  if visible_key(name).is_empty() { fail :blank_group }
-  Plan.of_one_group(study, name, quota)
-}
-
-// The same, for a name that needn't be new.
-fn Plan.of_one_group(take study: Study, name: Str, quota: Int) -> Plan fails Problem {
-  claim succeeds == (is_unused_name(name, []) and is_good_quota(quota, old study))
-  claim if succeeds {
-    result.groups is [group]
-      and group.name == name
-      and group.quota == quota
-      and identical(group.study, old study)
-  }
-
-  key = group_key(name)
+  var name_index = GroupNames()
+  name_index.check_new(name)
+  name_index.add(name)
   group = Group { name, quota: checked_quota(quota, study), study }
   enrolled = Map.of(group.study.roster.entries.keys(), id => (id, Size(0)))
   prove enrolled.keys() == group.study.ids()
   prove ids_in(enrolled.entry_list(), 0) == group.study.ids()
-  Plan {
-    conditions: group.study.conditions,
-    groups: [group],
-    numbers: Map.of_pairs([(key, 0)]),
-    visible_keys: Set.of([visible_key(name)]),
-    enrolled,
-  }
+  Plan { conditions: group.study.conditions, groups: [group], name_index, enrolled }
 }
 
 // Adds a group with nobody in it. Names are checked as those of conditions are.
 pub fn Plan.add_group(edit self, name: Str, quota: Int) fails Problem {
-  claim succeeds == (is_new_name(name, old @groups) and is_allowed_quota(quota, @set_size()))
+  spec earlier = (old @groups).map(group => group.name)
+  claim succeeds == (meets_new_rule(name, earlier) and is_allowed_quota(quota, @set_size()))
   claim if fails { identical(self, old self) }
   claim if succeeds {
     @conditions == old @conditions
@@ -126,29 +99,12 @@ pub fn Plan.add_group(edit self, name: Str, quota: Int) fails Problem {
       and identical(@groups, old @groups + [added])
   }
 
-  key = visible_key(name)
-  if key.is_empty() { fail :blank_group }
-  if @visible_keys.has(key) { fail :repeated_group(name) }
-  @push_group(name, quota)
-}
+  @name_index.check_new(name)
 
-// The same, for a name that needn't be new.
-fn Plan.push_group(edit self, name: Str, quota: Int) fails Problem {
-  claim succeeds == (is_unused_name(name, old @groups) and is_allowed_quota(quota, @set_size()))
-  claim if fails { identical(self, old self) }
-  claim if succeeds {
-    @conditions == old @conditions
-      and @groups.last() is some(added)
-      and is_new_group(added, name, quota)
-      and identical(@groups, old @groups + [added])
-  }
-
-  key = group_key(name)
-  if @numbers.has(key) { fail :repeated_group(name) }
+  // The conditions may have been loaded, and `Study.new` would hold them to the new rule.
   study = Study.empty(@conditions)
   @groups.push(Group { name, quota: checked_quota(quota, study), study })
-  @numbers[key] = @groups.size - 1
-  @visible_keys.add(visible_key(name))
+  @name_index.add(name)
 }
 
 // Raises or lowers a group's quota. It has to cover the sets that the group has opened.
@@ -313,7 +269,7 @@ fn Plan.number_of(self, name: Str) -> Size? {
   claim if result is some(number) { number < @groups.size }
   claim every number, group in @groups { (group.name == name) == (result == number) }
 
-  number = try @numbers.get(unicode.name_key(name))
+  number = try @name_index.find_alike(name)
   if @groups[number].name == name { number } else { none }
 }
 
@@ -333,25 +289,6 @@ fn Plan.describe(self, id: Str, number: Size) -> Member {
     group: group.name,
     participant: group.study.describe(id, group.study.roster.entries[id]),
   }
-}
-
-fn group_key(name: Str) -> Text fails Problem {
-  key = unicode.name_key(name)
-  if key.is_empty() { fail :blank_group }
-  key
-}
-
-// The name isn't blank, and wouldn't be taken for that of one of these groups.
-pub spec fn is_new_name(name: Text, groups: [Group]) -> Bool {
-  is_unused_name(name, groups)
-    and not visible_key(name).is_empty()
-    and every group in groups { visible_key(group.name) != visible_key(name) }
-}
-
-// The same, if every invisible character counts.
-pub spec fn is_unused_name(name: Text, groups: [Group]) -> Bool {
-  not unicode.name_key(name).is_empty()
-    and every group in groups { unicode.name_key(group.name) != unicode.name_key(name) }
 }
 
 pub spec fn is_new_group(group: Group, name: Text, quota: Int) -> Bool {
@@ -391,22 +328,6 @@ pub spec fn is_passed_on(
   } else {
     not succeeded and identical(after, before)
   }
-}
-
-spec fn indexes_names(numbers: Map<Text, Size>, names: [Text]) -> Bool {
-  numbers.size == names.size and every number, entry in numbers.entry_list() {
-    entry.key == unicode.name_key(names[number])
-      and entry.value == number
-      and not entry.key.is_empty()
-  }
-}
-
-spec fn first_of_each(keys: [Text]) -> [Text] {
-  claim every key: Text { result.has(key) == keys.has(key) }
-
-  last = keys.last() else return []
-  earlier = first_of_each(keys[..keys.size - 1])
-  if earlier.has(last) { earlier } else { earlier + [last] }
 }
 
 spec fn ids_in(enrolled: [MapEntry<Text, Size>], number: Int) -> [Text] {

@@ -47,22 +47,18 @@ pub Plan is StandIn {
       if is_saved_plan(saved, plan) { json.is_copy(result, plan) }
     }
 
+    group_names = saved.groups.map(group => group.name)
     prove every plan: Plan {
-      if is_saved_plan(saved, plan) { has_good_groups(saved) }
+      if is_saved_plan(saved, plan) {
+        all_meet_saved_rule(group_names) and can_be_sorted(saved.participants, group_names)
+      }
     } by {
-      saved_groups_are_good(saved, plan)
+      saved_groups_keep_their_names(saved, plan)
+      saved_people_can_be_sorted(saved, plan)
     }
 
-    empty = empty_plan(saved) catch _ { return none }
-
-    prove every number, group in empty.groups { group.name == saved.groups[number].name }
-    prove every plan: Plan {
-      if is_saved_plan(saved, plan) { can_be_sorted(saved.participants, empty.groups) }
-    } by {
-      saved_people_can_be_sorted(saved, plan, empty.groups)
-    }
-
-    (enrolled, people) = try empty.sort_into_groups(saved.participants)
+    name_index = GroupNames.restore(group_names) catch _ { return none }
+    (enrolled, people) = try sort_into_groups(saved.participants, group_names, name_index)
     var groups = List<Group>()
     for number, group in saved.groups {
       invariant groups.size == number and every at, loaded in groups {
@@ -89,44 +85,19 @@ pub Plan is StandIn {
     }
 
     proof lists_decide_membership(enrolled, groups)
-    prove groups.map(group => group.name) == empty.groups.map(group => group.name)
+    prove groups.map(group => group.name) == group_names
     prove every plan: Plan {
       if is_saved_plan(saved, plan) {
         identical(enrolled.entry_list(), plan.enrolled.entry_list())
-          and identical(empty.numbers.entry_list(), plan.numbers.entry_list())
-      }
-    }
-
-    prove every plan: Plan {
-      if is_saved_plan(saved, plan) {
-        identical(empty.visible_keys.items(), plan.visible_keys.items())
-          and empty.visible_keys == plan.visible_keys
+          and names.is_copy(name_index, plan.name_index)
       }
     } by {
-      prove empty.groups.map(group => visible_key(group.name))
-        == plan.groups.map(group => visible_key(group.name))
-      prove empty.visible_keys.keys() == plan.visible_keys.keys()
+      saved_groups_keep_their_names(saved, plan)
+      names.names_decide(name_index, plan.name_index, group_names)
     }
 
-    Plan { ..empty, groups, enrolled }
+    Plan { conditions: saved.conditions, groups, name_index, enrolled }
   }
-}
-
-// The saved groups with nobody in them. Their names aren't new, and so may look alike.
-fn empty_plan(saved: SavedPlan) -> Plan fails Problem {
-  claim succeeds == has_good_groups(saved)
-  claim if succeeds {
-    result.conditions == saved.conditions and result.groups.size == saved.groups.size
-  }
-
-  claim if succeeds {
-    every number, group in result.groups { group.name == saved.groups[number].name }
-  }
-
-  first = saved.groups.first() else fail :no_groups
-  var plan = Plan.of_one_group(Study.empty(saved.conditions), first.name, first.quota)
-  for group in saved.groups[1..] { plan.push_group(group.name, group.quota) }
-  plan
 }
 
 fn saved_member(member: Member) -> SavedMember {
@@ -141,32 +112,35 @@ fn without_group(member: SavedMember) -> SavedParticipant {
 
 // Returns the number of each person's group, and each group's people. Returns none if someone is
 // listed twice, or in a group that the plan doesn't have.
-fn Plan.sort_into_groups(
-  self,
+fn sort_into_groups(
   members: [SavedMember],
+  group_names: [Text],
+  name_index: GroupNames,
 ) -> (Map<Text, Size>, List<List<SavedParticipant>>)? {
-  claim (result is not none) == can_be_sorted(members, @groups)
+  proved require name_index.indexes(group_names)
+
+  claim (result is not none) == can_be_sorted(members, group_names)
   claim if result is some((enrolled, people)) {
-    numbers_members(enrolled.entry_list(), members, @groups)
-      and people.size == @groups.size
+    numbers_members(enrolled.entry_list(), members, group_names)
+      and people.size == group_names.size
       and people.sum(list => list.size) == members.size
       and every number, list in people {
-        list == people_in(members, @groups[number].name)
+        list == people_in(members, group_names[number])
           and list.map(person => person.id) == ids_in(enrolled.entry_list(), number)
       }
   }
 
-  var enrolled = Map<Text, Size>(), people = List.filled(@groups.size, List<SavedParticipant>())
+  var enrolled = Map<Text, Size>(), people = List.filled(group_names.size, List<SavedParticipant>())
   for done, member in members {
-    invariant numbers_members(enrolled.entry_list(), members[..done], @groups)
-    invariant people.size == @groups.size and people.sum(list => list.size) == done
-    invariant every at, list in people { list == people_in(members[..done], @groups[at].name) }
+    invariant numbers_members(enrolled.entry_list(), members[..done], group_names)
+    invariant people.size == group_names.size and people.sum(list => list.size) == done
+    invariant every at, list in people { list == people_in(members[..done], group_names[at]) }
     invariant every at, list in people {
       list.map(person => person.id) == ids_in(enrolled.entry_list(), at)
     }
 
-    number = try @number_of(member.group)
-    if enrolled.has(member.id) { return none }
+    number = try name_index.find_alike(member.group)
+    if group_names[number] != member.group or enrolled.has(member.id) { return none }
     enrolled[member.id] = number
     people[number].push(without_group(member))
   }
@@ -191,7 +165,11 @@ pub spec fn is_saved_plan(saved: SavedPlan, plan: Plan) -> Bool {
   saved.conditions == plan.conditions
     and saved.groups.size == plan.groups.size
     and (every number, group in plan.groups { is_saved_heading(saved.groups[number], group) })
-    and numbers_members(plan.enrolled.entry_list(), saved.participants, plan.groups)
+    and numbers_members(
+      plan.enrolled.entry_list(),
+      saved.participants,
+      plan.groups.map(group => group.name),
+    )
     and every at, entry in plan.enrolled.entry_list() {
       is_saved_person(without_group(saved.participants[at]), plan.groups[entry.value].study)
     }

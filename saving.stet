@@ -42,7 +42,7 @@ pub Study is StandIn {
     claim if result is some(loaded) { is_saved_form(old saved, loaded) }
 
     SavedStudy { conditions, sets, participants } = take saved
-    check_conditions(conditions, name => unicode.name_key(name)) catch _ { return none }
+    names.check_saved_conditions(conditions) catch _ { return none }
     if not sets.all(orders => is_sound_set(orders, conditions)) { return none }
 
     size = williams.set_size(conditions.size)

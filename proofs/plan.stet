@@ -68,12 +68,12 @@ spec fn is_copy_of_group(loaded: Group, group: Group) -> Bool {
 spec fn numbers_members(
   enrolled: [MapEntry<Text, Size>],
   members: [SavedMember],
-  groups: [Group],
+  group_names: [Text],
 ) -> Bool {
   enrolled.size == members.size and every at, entry in enrolled {
     entry.key == members[at].id
-      and entry.value < groups.size
-      and groups[entry.value].name == members[at].group
+      and entry.value < group_names.size
+      and group_names[entry.value] == members[at].group
   }
 }
 
@@ -81,37 +81,27 @@ spec fn people_in(members: [SavedMember], name: Text) -> [SavedParticipant] {
   members.filter(member => member.group == name).map(member => without_group(member))
 }
 
-spec fn can_be_sorted(members: [SavedMember], groups: [Group]) -> Bool {
-  members.all_distinct(member => member.id) and every member in members {
-    any group in groups { group.name == member.group }
-  }
+spec fn can_be_sorted(members: [SavedMember], group_names: [Text]) -> Bool {
+  members.all_distinct(member => member.id)
+    and every member in members { group_names.has(member.group) }
 }
 
-spec fn has_good_groups(saved: SavedPlan) -> Bool {
-  are_good_names(saved.conditions)
-    and are_good_names(saved.groups.map(group => group.name))
-    and every group in saved.groups {
-      is_allowed_quota(group.quota, williams.set_size(saved.conditions.size))
-    }
-}
-
-proof fn saved_groups_are_good(saved: SavedPlan, plan: Plan) {
+proof fn saved_groups_keep_their_names(saved: SavedPlan, plan: Plan) {
   require is_saved_plan(saved, plan)
 
-  claim has_good_groups(saved)
-
-  prove saved.groups.map(group => group.name) == plan.groups.map(group => group.name)
-  prove plan.groups[0].study.conditions == saved.conditions
+  group_names = saved.groups.map(group => group.name)
+  claim group_names == plan.groups.map(group => group.name)
+  claim all_meet_saved_rule(group_names)
 }
 
-proof fn saved_people_can_be_sorted(saved: SavedPlan, plan: Plan, groups: [Group]) {
-  require is_saved_plan(saved, plan), groups.size == saved.groups.size
-  require every number, group in groups { group.name == saved.groups[number].name }
+proof fn saved_people_can_be_sorted(saved: SavedPlan, plan: Plan) {
+  require is_saved_plan(saved, plan)
 
-  claim can_be_sorted(saved.participants, groups)
+  group_names = saved.groups.map(group => group.name)
+  claim can_be_sorted(saved.participants, group_names)
 
   prove every at, entry in plan.enrolled.entry_list() {
-    groups[entry.value].name == saved.participants[at].group
+    group_names[entry.value] == saved.participants[at].group
   }
 }
 
@@ -217,8 +207,7 @@ internal spec fn only_their_study_changes(
 ) -> Bool {
   before.enrolled.get(id) is some(number)
     and after.conditions == before.conditions
-    and identical(after.numbers, before.numbers)
-    and identical(after.visible_keys, before.visible_keys)
+    and identical(after.name_index, before.name_index)
     and identical(after.enrolled, before.enrolled)
     and after.groups.size == before.groups.size
     and after.groups[number].name == before.groups[number].name
