@@ -4,8 +4,7 @@ part of counterbalance
 
 pub fn Study.report(self) -> Report {
   // The tables and the verdict are of exactly the orders that were finished.
-  spec seen =
-    @participants().filter(person => person.status == :completed).map(person => person.order)
+  spec seen = finished_orders(@participants())
   claim result.conditions == @conditions and result.completed == seen.size
   claim is_tally_of(result.position_counts, result.neighbor_counts, seen, @conditions)
   claim result.is_balanced == is_balanced(seen, @conditions, seen.size / @conditions.size)
@@ -34,32 +33,19 @@ pub fn Study.report(self) -> Report {
 
   claim marks_active_orders(result.under_way, result.needed_orders, @participants())
 
+  proof roster_counts_people(self)
+  proof finished_and_unfinished_are_all(self, @participants())
+
   people = @participants()
-  proof finished_and_unfinished_are_all(self, people)
-  proof balance.whole_sets_are_balanced(@sets, @conditions)
-  proof balance.reordering_keeps_balance(seen + unfinished, all_orders(@sets), @conditions)
   finished = people.filter(person => person.status == :completed).map(person => person.order)
   counts = Tally.of(finished, @conditions)
-  proof count_holders(self, people)
-  proof roster_agrees_with_people(self, people)
-  spec by_place = pools.finished_in(@sets, @set_size(), @roster)
 
   // Parts of different sets can happen to balance each other, and then nothing is needed.
-  needed_orders = if counts.is_balanced {
-    []
-  } else {
-    pools.orders_for_whole_sets(@sets, @roster, proof_only(@conditions))
-  }
-
-  proof if not counts.is_balanced {
-    balance.reordering_keeps_balance(seen + needed_orders, by_place + needed_orders, @conditions)
-  }
-
-  prove finished.size <= @sets.size * @set_size() <= @roster.holders.size + @set_size()
+  needed_orders = if counts.is_balanced { [] } else { @orders_for_whole_sets() }
   Report {
     conditions: @conditions,
-    active: people.count(person => person.status == :active),
-    completed: finished.size,
+    active: @roster.active,
+    completed: @roster.completed,
     abandoned: people.count(person => person.status == :abandoned),
     excluded: people.count(person => person.status == :excluded),
     position_counts: counts.positions,
@@ -67,8 +53,25 @@ pub fn Study.report(self) -> Report {
     is_balanced: counts.is_balanced,
     under_way: mark_under_way(needed_orders, people),
     needed_orders,
-    completions_to_finish: @sets.size * @set_size() - finished.size,
+    completions_to_finish: @sets.size * @set_size() - @roster.completed,
   }
+}
+
+fn Study.orders_for_whole_sets(self) -> List<Order> {
+  proved require @sets.size > 0
+
+  spec seen = finished_orders(@participants())
+  claim is_balanced_set(seen + result, @conditions)
+  claim every order: Order {
+    (seen + result).count_of(order) <= all_orders(@sets).count_of(order)
+  }
+
+  needed = pools.orders_for_whole_sets(@sets, @roster, proof_only(@conditions))
+
+  spec by_place = pools.finished_in(@sets, @set_size(), @roster)
+  proof roster_agrees_with_people(self)
+  proof balance.reordering_keeps_balance(seen + needed, by_place + needed, @conditions)
+  needed
 }
 
 // Each active person marks the earliest copy of their order that has no mark yet.
@@ -102,6 +105,10 @@ fn mark_under_way(needed_orders: [Order], people: [Participant]) -> List<Bool> {
   }
 
   marks
+}
+
+pub spec fn finished_orders(people: [Participant]) -> [Order] {
+  people.filter(person => person.status == :completed).map(person => person.order)
 }
 
 // The orders of these sets that none of these people has finished.

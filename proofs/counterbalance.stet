@@ -120,6 +120,19 @@ proof fn is_full_if_no_slot_is_free(study: Study) {
   first_free_is_earliest(study)
 }
 
+// The roster's counts are those of the participants, and the opened sets have room for them.
+proof fn roster_counts_people(study: Study) {
+  held = study.roster.active + study.roster.completed
+  total = study.sets.size * study.set_size()
+  claim held <= total <= study.roster.holders.size + study.set_size()
+  claim (held == total) == study.is_full()
+  claim study.roster.active == study.participants().count(person => person.status == :active)
+  claim study.roster.completed == study.participants().count(person => person.status == :completed)
+
+  is_full_if_no_slot_is_free(study)
+  roster.count_active_and_completed(study.roster, total)
+}
+
 proof fn same_names_sort_alike(order: [Text], conditions: [Text]) {
   require has_each_once(order, conditions), has_no_repeats(conditions)
 

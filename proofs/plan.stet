@@ -1,17 +1,5 @@
 part of counterbalance
 
-// The roster's counts are those of the participants, and the opened sets have room for them.
-proof fn roster_counts_people(study: Study) {
-  held = study.roster.active + study.roster.completed
-  total = study.sets.size * study.set_size()
-  claim held <= total and (held == total) == study.is_full()
-  claim study.roster.active == study.participants().count(person => person.status == :active)
-  claim study.roster.completed == study.participants().count(person => person.status == :completed)
-
-  is_full_if_no_slot_is_free(study)
-  roster.count_active_and_completed(study.roster, total)
-}
-
 // A quota is whole sets, so a group that's open but has no free place has room for another set.
 proof fn open_group_has_room(group: Group) {
   study = group.study

@@ -1,25 +1,5 @@
 part of roster
 
-// `ids` lists the holders. There are `slots` of them just when that many slots are all held.
-pub proof fn count_holders(roster: Roster, ids: [Text], slots: Int) {
-  require roster.holders.size <= slots, ids.all_distinct(id => id)
-  require every id in ids {
-    roster.entries.get(id) is some(entry) and holds_a_place(entry.status)
-  }
-
-  require every id, entry in roster.entries { not holds_a_place(entry.status) or ids.has(id) }
-
-  claim ids.size <= slots and (ids.size == slots) == (roster.first_free == slots)
-
-  pigeonhole_in_range(
-    ids,
-    id => if roster.entries.get(id) is some(entry) { entry.slot } else { -1 },
-    0,
-    slots,
-  )
-  if roster.first_free == slots { pigeonhole(roster.holders, holder => holder else "", ids) }
-}
-
 // The rest of a roster follows from its entries.
 pub proof fn entries_decide(one: Roster, other: Roster) {
   require identical(one.entries.entry_list(), other.entries.entry_list())
@@ -31,7 +11,7 @@ pub proof fn entries_decide(one: Roster, other: Roster) {
   min_list.items_decide(one.free, other.free)
 }
 
-// The same, going by the roster's own counts.
+// Holders and held slots pair off, so there are as many holders as slots just when all are held.
 pub proof fn count_active_and_completed(roster: Roster, slots: Int) {
   require roster.holders.size <= slots
 
@@ -43,5 +23,17 @@ pub proof fn count_active_and_completed(roster: Roster, slots: Int) {
   prove roster.active == all.count(item => item.value.status == :active)
   prove roster.completed == all.count(item => item.value.status == :completed)
   prove ids.size == held
-  count_holders(roster, ids, slots)
+  prove ids.all_distinct(id => id)
+  prove every id in ids {
+    roster.entries.get(id) is some(entry) and holds_a_place(entry.status)
+  }
+
+  prove every id, entry in roster.entries { not holds_a_place(entry.status) or ids.has(id) }
+  pigeonhole_in_range(
+    ids,
+    id => if roster.entries.get(id) is some(entry) { entry.slot } else { -1 },
+    0,
+    slots,
+  )
+  if roster.first_free == slots { pigeonhole(roster.holders, holder => holder else "", ids) }
 }

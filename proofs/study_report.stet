@@ -2,10 +2,6 @@
 
 part of counterbalance
 
-spec fn finished_orders(people: [Participant]) -> [Order] {
-  people.filter(person => person.status == :completed).map(person => person.order)
-}
-
 // Each has the order of their set and place, and no two finished the same one.
 spec fn fit(people: [Participant], sets: [List<Order>]) -> Bool {
   (every person in people {
@@ -59,12 +55,10 @@ proof fn finished_and_unfinished_are_all(study: Study, people: [Participant]) {
   require every person in people { study.participant(person.id) == person }
   require people.all_distinct(person => person.id)
 
-  claim fit(people, study.sets)
-  claim is_permutation(
-    finished_orders(people) + unfinished_orders(study.sets, people),
-    all_orders(study.sets),
-  )
-  claim all_orders(study.sets).size == study.sets.size * study.set_size()
+  all = finished_orders(people) + unfinished_orders(study.sets, people)
+  claim is_permutation(all, all_orders(study.sets))
+  claim all.size == study.sets.size * study.set_size()
+  claim is_balanced_set(all, study.conditions)
 
   selection.count_all_orders(study.sets, study.set_size())
 
@@ -74,14 +68,12 @@ proof fn finished_and_unfinished_are_all(study: Study, people: [Participant]) {
     (set, place) => has_finisher(people, set, place),
     (set, place) => not has_finisher(people, set, place),
   )
+  balance.whole_sets_are_balanced(study.sets, study.conditions)
+  balance.reordering_keeps_balance(all, all_orders(study.sets), study.conditions)
 }
 
-proof fn roster_agrees_with_people(study: Study, people: [Participant]) {
-  require fit(people, study.sets), every person in people { study.participant(person.id) == person }
-  require every id: Text {
-    if study.participant(id) is some(person) { people.has(person) }
-  }
-
+proof fn roster_agrees_with_people(study: Study) {
+  people = study.participants()
   size = study.set_size()
   claim is_permutation(pools.finished_in(study.sets, size, study.roster), finished_orders(people))
 
@@ -104,33 +96,4 @@ proof fn slots_agree_with_people(
   claim is_permutation(pools.finished_in(sets, size, roster), finished_orders(people))
 
   places_agree_with_people(sets, people, (set, place) => roster.is_finished(set * size + place))
-}
-
-// Holders and held orders pair off, so there are as many holders as orders just when all are held.
-proof fn count_holders(study: Study, people: [Participant]) {
-  require every person in people { study.participant(person.id) == person }
-  require people.all_distinct(person => person.id)
-  require every id: Text {
-    if study.participant(id) is some(person) { people.has(person) }
-  }
-
-  size = study.set_size()
-  total = study.sets.size * size
-  held = people.count(person => person.status == :active)
-    + people.count(person => person.status == :completed)
-  claim held <= total and (held == total) == study.is_full()
-
-  is_full_if_no_slot_is_free(study)
-  ids = people.filter(person => holds_a_place(person.status)).map(person => person.id)
-
-  prove every id, entry in study.roster.entries {
-    not holds_a_place(entry.status) or ids.has(id)
-  } by {
-    prove study.participant(id) is some(person)
-      and people.has(person)
-      and person.id == id
-      and person.status == entry.status
-  }
-
-  roster.count_holders(study.roster, ids, total)
 }
