@@ -23,13 +23,13 @@ import ./layout
 import ./names { GroupNames, all_meet_new_rule, all_meet_saved_rule, meets_new_rule }
 import ./order_set
 import ./pooling
-import ./pools
 import ./problem
 import ./report
 import ./roster { Entry, Roster, holds_a_place }
 import ./selection { all_orders, orders_where }
 import ./tally { Tally, is_tally_of }
 import ./vacancies { Vacancies, are_held_by }
+import ./whole_sets
 import ./williams
 
 pub type Order = balance.Order

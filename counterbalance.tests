@@ -133,7 +133,7 @@ test "nothing is needed if orders from six different sets happen to be balanced"
   expect summary.is_balanced and summary.needed_orders == [] and summary.completions_to_finish == 30
 
   // Whole sets would take more. An order shares a square with its reverse, so three lack four each.
-  expect pools.orders_for_whole_sets(study.sets, study.roster, proof_only(conditions)).size == 12
+  expect study.orders_for_whole_sets().size == 12
 }
 
 test "a report prints as two tables and a verdict" {

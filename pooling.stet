@@ -1,11 +1,15 @@
 // Says which pool a set belongs to, and which of the pool's orders each of its places has. Sets
-// that have the same orders are pooled, as in pools.stet. A pool has the number of its first set,
-// and an order's rank is where it comes when its set is sorted.
+// that have the same orders are pooled, as is always possible with two or three conditions: AB from
+// one set and BA from the next balance each other. A pool has the number of its first set, and an
+// order's rank is where it comes when its set is sorted.
+//
+// vacancies.stet keeps each slot's pool and rank, and chooses a newcomer's order by them. A report
+// has to go by the same ones, in whole_sets.stet, or recruits wouldn't get the orders that it
+// lists.
 
 part proofs/pooling
 
 import ./balance { Order }
-import ./pools { is_before, sorted_places }
 
 // For each order that comes first in some sorted set, the earliest such set. A map of whole sets
 // would hold a second copy of every name in a study that seldom repeats a set.
@@ -35,11 +39,44 @@ pub fn add_last(edit first_sets: FirstSets, sets: [List<Order>]) -> (Size, List<
     pool += 1
   }
 
-  prove every rank, place in places { rank_of(last, place) == rank } by {
-    sorting_gives_rank(last, places, rank)
+  (pool, inverse(places))
+}
+
+// The places of a set, in the sequence that sorts their orders.
+pub fn sorted_places(orders: [Order]) -> List<Int> {
+  claim is_permutation(result, range_list(0, orders.size))
+  claim every place in result { 0 <= place < orders.size }
+  claim is_permutation(result.map(place => orders[place]), orders)
+  claim every later in 0..result.size {
+    every earlier in 0..later { is_before(orders, result[earlier], result[later]) }
   }
 
-  (pool, inverse(places))
+  claim every rank, place in result { rank_of(orders, place) == rank } by {
+    sorting_gives_rank(orders, result, rank)
+  }
+
+  places = List.filled_by(orders.size, place => place)
+  prove places.map(place => orders[place]) == orders
+
+  sorted = places.sorted_by(place => orders[place][..])
+  prove every later in 0..sorted.size {
+    every earlier in 0..later { not orders[sorted[later]] < orders[sorted[earlier]] }
+  }
+
+  prove every later in 0..sorted.size {
+    every earlier in 0..later {
+      orders[sorted[earlier]] < orders[sorted[later]]
+        or orders[sorted[later]] == orders[sorted[earlier]]
+    }
+  }
+
+  prove every later in 0..sorted.size {
+    every earlier in 0..later {
+      orders[sorted[earlier]] < orders[sorted[later]] or sorted[earlier] < sorted[later]
+    }
+  }
+
+  sorted
 }
 
 fn earliest_with(edit first_sets: FirstSets, sets: [List<Order>], least: Order) -> Size {
@@ -89,6 +126,19 @@ pub spec fn pool_of(sets: [List<Order>], set: Int) -> Int {
 pub spec fn rank_of(orders: [Order], place: Int) -> Int {
   order = orders.get(place) else return 0
   orders.count(other => other < order) + orders[..place].count_of(order)
+}
+
+// The set has this order at this rank.
+pub spec fn is_rank_of(orders: [Order], rank: Int, order: Order) -> Bool {
+  lower = orders.count(other => other < order)
+  lower <= rank < lower + orders.count_of(order)
+}
+
+// One place comes before another when their set is sorted. Copies of an order keep their sequence.
+pub spec fn is_before(orders: [Order], place: Int, other: Int) -> Bool {
+  orders.get(place) is some(one)
+    and orders.get(other) is some(two)
+    and (one < two or (one == two and place < other))
 }
 
 pub spec fn indexes(first_sets: FirstSets, sets: [List<Order>]) -> Bool {

@@ -58,17 +58,21 @@ pub fn Study.report(self) -> Report {
 }
 
 fn Study.orders_for_whole_sets(self) -> List<Order> {
-  proved require @sets.size > 0
-
   spec seen = finished_orders(@participants())
   claim is_balanced_set(seen + result, @conditions)
   claim every order: Order {
     (seen + result).count_of(order) <= all_orders(@sets).count_of(order)
   }
 
-  needed = pools.orders_for_whole_sets(@sets, @roster, proof_only(@conditions))
+  needed = whole_sets.missing_orders(
+    @sets,
+    @set_size(),
+    @vacancies.slots,
+    @roster,
+    proof_only(@conditions),
+  )
 
-  spec by_place = pools.finished_in(@sets, @set_size(), @roster)
+  spec by_place = whole_sets.finished_in(@sets, @set_size(), @roster)
   proof roster_agrees_with_people(self)
   proof balance.reordering_keeps_balance(seen + needed, by_place + needed, @conditions)
   needed

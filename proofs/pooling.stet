@@ -77,6 +77,20 @@ pub proof fn ranks_name_orders(orders: [Order], place: Int, others: [Order], oth
   if order < other { lower_order_ranks_lower(orders, order, other) }
 }
 
+pub proof fn a_rank_has_one_order(orders: [Order], place: Int) {
+  require 0 <= place < orders.size
+
+  own = orders[place]
+  claim every order: Order {
+    is_rank_of(orders, rank_of(orders, place), order) == (own == order)
+  } by {
+    if order < own { lower_order_ranks_lower(orders, order, own) }
+    if own < order { lower_order_ranks_lower(orders, own, order) }
+  }
+
+  prove orders[..place].count_of(own) < orders.count_of(own)
+}
+
 proof fn lower_order_ranks_lower(orders: [Order], low: Order, high: Order) {
   require low < high
 

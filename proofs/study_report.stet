@@ -75,7 +75,10 @@ proof fn finished_and_unfinished_are_all(study: Study, people: [Participant]) {
 proof fn roster_agrees_with_people(study: Study) {
   people = study.participants()
   size = study.set_size()
-  claim is_permutation(pools.finished_in(study.sets, size, study.roster), finished_orders(people))
+  claim is_permutation(
+    whole_sets.finished_in(study.sets, size, study.roster),
+    finished_orders(people),
+  )
 
   slots_agree_with_people(study.sets, size, study.roster, people)
 }
@@ -93,7 +96,7 @@ proof fn slots_agree_with_people(
     }
   }
 
-  claim is_permutation(pools.finished_in(sets, size, roster), finished_orders(people))
+  claim is_permutation(whole_sets.finished_in(sets, size, roster), finished_orders(people))
 
   places_agree_with_people(sets, people, (set, place) => roster.is_finished(set * size + place))
 }

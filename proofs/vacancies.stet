@@ -246,6 +246,29 @@ proof fn a_set_keeps_the_fit(
   prove is_even(after.slots, size)
 }
 
+pub proof fn a_set_has_its_slots(slots: [Slot], sets: [List<Order>], size: Int, set: Int) {
+  require are_slots_of(slots, sets, size), 0 <= set < sets.size, sets[set].size == size > 0
+
+  first = set * size
+  claim 0 <= first and first + size <= slots.size
+  claim every place, slot in slots[first..first + size] {
+    slot.pool == pool_of(sets, set) and slot.rank == rank_of(sets[set], place) < size
+  }
+
+  claim slots[first].pool == pool_of(sets, set) <= set
+  claim slots[first..first + size].all_distinct(slot => slot.rank)
+
+  prove every place in 0..size {
+    (first + place) / size == set and (first + place) % size == place
+  }
+
+  prove every later in 0..size {
+    every earlier in 0..later { rank_of(sets[set], earlier) != rank_of(sets[set], later) }
+  } by {
+    pooling.ranks_differ(sets[set], earlier, later)
+  }
+}
+
 // A short order has a free slot in one of its pool's sets.
 pub proof fn a_short_order_is_wanted(slots: [Slot], size: Int, at: Int) {
   require is_even(slots, size), is_short(slots, at), every slot in slots { slot.rank < size }
