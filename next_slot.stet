@@ -7,8 +7,9 @@ fn Study.next_slot(self) -> Size {
   spec size = @set_size()
   spec holders = @roster.holders
   claim @goes_next(result / size, result % size)
-  claim result == @roster.first_free
-    or (@is_short(result / size, result % size) and @roster.first_free < result < @sets.size * size)
+  claim result == @roster.first_free()
+    or (@is_short(result / size, result % size)
+      and @roster.first_free() < result < @sets.size * size)
 
   // No slot is skipped, which loading relies on.
   claim result == holders.size or (result < holders.size and holders[result] is none)
@@ -20,11 +21,11 @@ fn Study.next_slot(self) -> Size {
   }
 
   proof nothing_is_short(self)
-  @roster.first_free
+  @roster.first_free()
 }
 
 // Whether the first free slot is past the sets that have been opened.
-fn Study.needs_a_set(self) -> Bool { @roster.first_free / @set_size() == @sets.size }
+fn Study.needs_a_set(self) -> Bool { @roster.first_free() / @set_size() == @sets.size }
 
 // The earliest free place whose order is short, or if no order is short, the earliest free place.
 pub spec fn Study.goes_next(self, set: Int, place: Int) -> Bool {

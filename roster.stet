@@ -23,9 +23,9 @@ pub type Roster {
   pub readonly entries: Map<Text, Entry>,
   // For each slot that has been handed out, who has it now. It's none while the slot is free.
   pub readonly holders: List<Text?>,
-  // Each of those slots, or a blank if it's held, so that the first free one takes no search.
+  // Each of those slots, or a blank if it's held. `Vacancies` indexes free slots too, but order by
+  // order, to find a short one. When none is short, this gives the first without visiting them all.
   free: MinList,
-  pub readonly first_free: Size,
   pub readonly active: Size,
   pub readonly completed: Size,
 }
@@ -55,13 +55,8 @@ pub type Roster {
 
   claim lists_free_slots(@free.items(), @holders)
 
-  // `first_free` is the lowest slot that's free.
-  claim @first_free <= @holders.size
-    and (every slot in 0..@first_free { @holders[slot] is not none })
-    and (@first_free == @holders.size or @holders[@first_free] is none)
-
 pub fn Roster.new() -> Roster {
-  Roster { entries: Map(), holders: [], free: MinList(), first_free: 0, active: 0, completed: 0 }
+  Roster { entries: Map(), holders: [], free: MinList(), active: 0, completed: 0 }
 }
 
 // Rebuilds a roster from its entries. Returns none if someone is listed twice, holds a slot that
@@ -115,10 +110,18 @@ pub fn Roster.restore(people: [(Text, Entry)]) -> Roster? {
     entries,
     holders,
     free,
-    first_free: min(free.lowest(), holders.size),
     active: entries.count((_, entry) => entry.status == :active),
     completed: entries.count((_, entry) => entry.status == :completed),
   }
+}
+
+// The lowest slot that's free. It's the first that nobody has had, if all of the others are held.
+pub fn Roster.first_free(self) -> Size {
+  claim result <= @holders.size
+    and (every slot in 0..result { @holders[slot] is not none })
+    and (result == @holders.size or @holders[result] is none)
+
+  min(@free.lowest(), @holders.size)
 }
 
 // Gives someone new a slot that was freed, or the first that nobody has had.
@@ -135,31 +138,19 @@ pub fn Roster.enroll(edit self, id: Str, slot: Size) {
     holder == if other == slot { id } else { (old @holders)[other] }
   }
 
-  @entries[id] = Entry { slot, status: :active }
-  @active += 1
-  if slot == @holders.size {
-    @holders.push(id)
-    @free.push(blank)
-  } else {
-    @holders[slot] = id
-    @free.set(slot, blank)
-  }
-
-  @first_free = min(@free.lowest(), @holders.size)
+  @record(id, none, Entry { slot, status: :active })
 }
 
 pub fn Roster.complete(edit self, id: Str) fails Problem {
   claim ends_if_active(old self, self, id, :completed, succeeds)
 
-  @entries[id] = Entry { slot: @slot_if(id, :active), status: :completed }
-  @active -= 1
-  @completed += 1
+  @record(id, :active, Entry { slot: @slot_if(id, :active), status: :completed })
 }
 
 pub fn Roster.abandon(edit self, id: Str) fails Problem {
   claim ends_if_active(old self, self, id, :abandoned, succeeds)
 
-  @release(id, Entry { slot: @slot_if(id, :active), status: :abandoned })
+  @record(id, :active, Entry { slot: @slot_if(id, :active), status: :abandoned })
 }
 
 pub fn Roster.exclude(edit self, id: Str, reason: Str) fails Problem {
@@ -173,7 +164,7 @@ pub fn Roster.exclude(edit self, id: Str, reason: Str) fails Problem {
 
   slot = @slot_if(id, :completed)
   if is_blank(reason) { fail :blank_reason }
-  @release(id, Entry { slot, status: :excluded, reason })
+  @record(id, :completed, Entry { slot, status: :excluded, reason })
 }
 
 // Takes back a dropout or an exclusion, unless someone else holds the slot by now.
@@ -199,26 +190,33 @@ pub fn Roster.reinstate(edit self, id: Str) fails Problem {
   }
 
   if @holders[slot] is some(holder) { fail :place_taken(id, holder) }
-  @entries[id] = Entry { slot, status }
-  if status == :active { @active += 1 } else { @completed += 1 }
-  @holders[slot] = id
-  @free.set(slot, blank)
-  @first_free = min(@free.lowest(), @holders.size)
+  @record(id, entry.status, Entry { slot, status })
 }
 
-// Gives a holder an entry that holds no place, and frees their slot.
-fn Roster.release(edit self, id: Str, take entry: Entry) {
-  proved require @entries.get(id) is some(held)
-    and holds_a_place(held.status)
-    and held.slot == entry.slot
-  proved require not holds_a_place(entry.status), has_fitting_reason(entry)
+// Makes every change to a roster, so that the holders, the free slots and the counts follow the
+// entries. `was` is the status that the person had, which saves looking them up again. It's inline,
+// so that a call pays for just the case that it needs.
+inline fn Roster.record(edit self, id: Str, was: Status?, take entry: Entry) {
+  proved require was == @entries.get(id)?.status, @can_record(id, entry)
 
-  claim changes_only(old self, self, id, old entry)
+  claim @entries.get(id) == old entry and others_are_unchanged(old self, self, id)
+  claim was is none or changes_only(old self, self, id, old entry)
 
-  if @entries[id].status == :active { @active -= 1 } else { @completed -= 1 }
-  @holders[entry.slot] = none
-  @free.set(entry.slot, entry.slot)
-  @first_free = min(@first_free, entry.slot)
+  proof recording_keeps_the_history(self, id, entry)
+  slot = entry.slot
+  if slot == @holders.size {
+    @holders.push(id)
+    @free.push(blank)
+  } else if not holds_a_place(entry.status) {
+    @holders[slot] = none
+    @free.set(slot, slot)
+  } else if was is not some(:active | :completed) {
+    @holders[slot] = id
+    @free.set(slot, blank)
+  }
+
+  @active += Int(entry.status == :active) - Int(was == :active)
+  @completed += Int(entry.status == :completed) - Int(was == :completed)
   @entries[id] = entry
 }
 
@@ -261,6 +259,19 @@ pub spec fn Roster.is_finished(self, slot: Int) -> Bool {
     and @holders[slot] is some(id)
     and @entries.get(id) is some(entry)
     and entry.status == :completed
+}
+
+// Nobody's slot changes, and anyone who doesn't hold theirs yet is taking one that's free.
+spec fn Roster.can_record(self, id: Text, entry: Entry) -> Bool {
+  slot = entry.slot
+  is_free = slot == @holders.size or (slot < @holders.size and @holders[slot] is none)
+  can_take = is_free and holds_a_place(entry.status)
+  has_fitting_reason(entry)
+    and if @entries.get(id) is some(was) {
+      was.slot == slot and (holds_a_place(was.status) or can_take)
+    } else {
+      can_take
+    }
 }
 
 // In the order that people enrolled, no slot is skipped. Of those who were given the same one, at

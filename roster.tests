@@ -2,7 +2,7 @@ fn roster_of(ids: [Text]) -> Roster {
   require Set.of(ids).size == ids.size
 
   var roster = Roster()
-  for id in ids { roster.enroll(id, roster.first_free) }
+  for id in ids { roster.enroll(id, roster.first_free()) }
   roster
 }
 
@@ -11,7 +11,7 @@ test "the first free slot is the lowest that was abandoned, or else a new one" {
   roster.abandon("cy")
   roster.abandon("ann")
   roster.complete("bo")
-  for id in ["ed", "flo", "gus"] { roster.enroll(id, roster.first_free) }
+  for id in ["ed", "flo", "gus"] { roster.enroll(id, roster.first_free()) }
   expect roster.holders == ["ed", "bo", "flo", "di", "gus"]
   expect roster.entries.get("cy") == Entry { slot: 2, status: :abandoned }
 }

@@ -13,7 +13,7 @@ proof fn slot_is_held(study: Study, set: Int, place: Int) {
 
 proof fn first_free_is_earliest(study: Study) {
   size = study.set_size()
-  (set, place) = (study.roster.first_free / size, study.roster.first_free % size)
+  (set, place) = (study.roster.first_free() / size, study.roster.first_free() % size)
   claim study.is_earliest_free(set, place)
 
   slot_is_held(study, set, place)
@@ -21,7 +21,7 @@ proof fn first_free_is_earliest(study: Study) {
 
 // The first free slot is one that was freed, unless there's none.
 proof fn freed_orders_come_first(study: Study) {
-  slot = study.roster.first_free
+  slot = study.roster.first_free()
   claim if slot < study.roster.holders.size {
     study.has_handed_out(slot / study.set_size(), slot % study.set_size())
   } else {
@@ -115,7 +115,7 @@ internal proof fn reinstating_undoes(
 
 proof fn is_full_if_no_slot_is_free(study: Study) {
   size = study.set_size()
-  claim study.is_full() == (study.roster.first_free == study.sets.size * size)
+  claim study.is_full() == (study.roster.first_free() == study.sets.size * size)
 
   first_free_is_earliest(study)
 }

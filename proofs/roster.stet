@@ -16,7 +16,7 @@ pub proof fn count_active_and_completed(roster: Roster, slots: Int) {
   require roster.holders.size <= slots
 
   held = roster.active + roster.completed
-  claim held <= slots and (held == slots) == (roster.first_free == slots)
+  claim held <= slots and (held == slots) == (roster.first_free() == slots)
 
   all = roster.entries.entry_list()
   ids = all.filter(item => holds_a_place(item.value.status)).map(item => item.key)
@@ -35,5 +35,15 @@ pub proof fn count_active_and_completed(roster: Roster, slots: Int) {
     0,
     slots,
   )
-  if roster.first_free == slots { pigeonhole(roster.holders, holder => holder else "", ids) }
+  if roster.first_free() == slots { pigeonhole(roster.holders, holder => holder else "", ids) }
+}
+
+proof fn recording_keeps_the_history(roster: Roster, id: Text, entry: Entry) {
+  require roster.can_record(id, entry)
+
+  history = roster.entries.entry_list().map(item => item.value)
+  claim roster.entries.has(id) or is_history(history + [entry])
+  claim every at, item in roster.entries.entry_list() {
+    item.key != id or is_history(history.with_item_at(at, entry))
+  }
 }
