@@ -4,7 +4,7 @@
 part proofs/min_list
 
 // An item that stands for no number, since it's above all others.
-pub const blank = Int.max_value()
+pub const absent = Int.max_value()
 
 // `lowest` covers this node and those below it. The children of node i are 2i + 1 and 2i + 2.
 data Node { item: Int, lowest: Int }
@@ -24,10 +24,10 @@ pub fn MinList.size(self) -> Size {
   @nodes.size
 }
 
-// It's `blank` if the list is empty.
+// It's `absent` if the list is empty.
 pub fn MinList.lowest(self) -> Int {
   claim every item in @items() { result <= item }
-  claim result == blank or @items().has(result)
+  claim result == absent or @items().has(result)
 
   proof root_is_lowest(self)
   lowest_from(@nodes, 0)
@@ -36,7 +36,7 @@ pub fn MinList.lowest(self) -> Int {
 pub fn MinList.push(edit self, item: Int) {
   claim @items() == old @items() + [item]
 
-  @nodes.push(Node { item: blank, lowest: blank })
+  @nodes.push(Node { item: absent, lowest: absent })
   @set(@nodes.size - 1, item)
 }
 
@@ -61,7 +61,7 @@ pub fn MinList.set(edit self, index: Size, item: Int) {
 }
 
 fn lowest_from(nodes: [Node], at: Size) -> Int {
-  if at < nodes.size { nodes[at].lowest } else { blank }
+  if at < nodes.size { nodes[at].lowest } else { absent }
 }
 
 pub spec fn MinList.items(self) -> [Int] { @nodes.map(node => node.item) }

@@ -16,7 +16,7 @@ test "a list knows its lowest item, and is the same as one that was built afresh
       }
     }
 
-    expect list.size() == items.size and list.lowest() == (items.min() else blank)
+    expect list.size() == items.size and list.lowest() == (items.min() else absent)
   }
 
   var fresh = MinList()

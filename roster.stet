@@ -4,7 +4,7 @@
 part proofs/roster
 
 import unicode
-import ./min_list { MinList, blank }
+import ./min_list { MinList, absent }
 import ./problem { Problem }
 
 pub type Status = active | completed | abandoned | excluded
@@ -23,7 +23,7 @@ pub type Roster {
   pub readonly entries: Map<Text, Entry>,
   // For each slot that has been handed out, who has it now. It's none while the slot is free.
   pub readonly holders: List<Text?>,
-  // Each of those slots, or a blank if it's held. `Vacancies` indexes free slots too, but order by
+  // Each of those slots, or `absent` if it's held. `Vacancies` indexes free slots too, but order by
   // order, to find a short one. When none is short, this gives the first without visiting them all.
   free: MinList,
   pub readonly active: Size,
@@ -103,7 +103,7 @@ pub fn Roster.restore(people: [(Text, Entry)]) -> Roster? {
   for slot, holder in holders {
     invariant lists_free_slots(free.items(), holders[..slot])
 
-    free.push(if holder is none { slot } else { blank })
+    free.push(if holder is none { slot } else { absent })
   }
 
   Roster {
@@ -206,13 +206,13 @@ inline fn Roster.record(edit self, id: Str, was: Status?, take entry: Entry) {
   slot = entry.slot
   if slot == @holders.size {
     @holders.push(id)
-    @free.push(blank)
+    @free.push(absent)
   } else if not holds_a_place(entry.status) {
     @holders[slot] = none
     @free.set(slot, slot)
   } else if was is not some(:active | :completed) {
     @holders[slot] = id
-    @free.set(slot, blank)
+    @free.set(slot, absent)
   }
 
   @active += Int(entry.status == :active) - Int(was == :active)
@@ -289,7 +289,7 @@ pub spec fn is_history(entries: [Entry]) -> Bool {
 
 spec fn lists_free_slots(free: [Int], holders: [Text?]) -> Bool {
   free.size == holders.size and every slot, holder in holders {
-    free[slot] == if holder is none { slot } else { blank }
+    free[slot] == if holder is none { slot } else { absent }
   }
 }
 

@@ -42,7 +42,7 @@ pub fn Tally.of(orders: [Order], conditions: [Text]) -> Tally {
     }
   }
 
-  Tally { positions, neighbors, is_balanced: is_even(positions, neighbors, orders.size / n) }
+  Tally { positions, neighbors, is_balanced: all_counts_are(positions, neighbors, orders.size / n) }
 }
 
 fn number_conditions(conditions: [Text]) -> Map<Text, Int> {
@@ -101,7 +101,7 @@ fn add_neighbors(edit neighbors: Table, order: [Int]) {
 }
 
 // Whether every count is `times`, apart from those of a condition following itself.
-fn is_even(positions: Table, neighbors: Table, times: Int) -> Bool {
+fn all_counts_are(positions: Table, neighbors: Table, times: Int) -> Bool {
   claim result
     == ((every row in positions {
       every count in row { count == times }

@@ -3,13 +3,13 @@
 part proofs/vacancies
 
 import ./balance { Order }
-import ./min_list { MinList, blank }
+import ./min_list { MinList, absent }
 import ./pooling { FirstSets, pool_of, rank_of }
 
 // The pool and the rank name the slot's order. `turn` is how many earlier slots have that order.
 pub data Slot { pool: Size, rank: Size, turn: Size, is_held: Bool }
 
-// One order of a pool. By turn, `free` has each of its slots, or a blank if that's held.
+// One order of a pool. By turn, `free` has each of its slots, or `absent` if that's held.
 data Supply { held: Size, free: MinList }
 
 pub type Vacancies {
@@ -18,7 +18,7 @@ pub type Vacancies {
   pub readonly slots: List<Slot>,
   // Each pool's orders, by rank. There are none at the number of a set that joined an earlier pool.
   pools: List<List<Supply>>,
-  // Each pool's earliest free slot whose order is short, or a blank.
+  // Each pool's earliest free slot whose order is short, or `absent`.
   offers: MinList,
 }
   claim every at, slot in @slots {
@@ -66,10 +66,10 @@ pub fn Vacancies.earliest_short(self) -> Size? {
   }
 
   slot = @offers.lowest()
-  proof if slot != blank { an_offer_is_wanted(self, slot) }
+  proof if slot != absent { an_offer_is_wanted(self, slot) }
   prove every other in 0..@slots.size { not is_wanted(@slots, other) or slot <= other }
 
-  if slot == blank { none } else { slot }
+  if slot == absent { none } else { slot }
 }
 
 // Adds a set in which every slot is free.
@@ -106,7 +106,7 @@ pub fn Vacancies.set_held(edit self, slot: Size, is_held: Bool) {
   @slots[slot].is_held = is_held
   edit supply = @pools[pool][rank]
   supply.held += if is_held { 1 } else { -1 }
-  supply.free.set(turn, if is_held { blank } else { slot })
+  supply.free.set(turn, if is_held { absent } else { slot })
   @offers.set(pool, offer(@pools[pool]))
   prove every other_pool, supplies in @pools {
     every other_rank, other in supplies { is_supply(other, @slots, other_pool, other_rank) }
@@ -130,12 +130,12 @@ fn Vacancies.add_pool(edit self, order_count: Size) {
   claim @shape() == old @shape() + [order_count]
 
   @pools.push(List.filled(order_count, Supply { held: 0, free: MinList() }))
-  @offers.push(blank)
+  @offers.push(absent)
 }
 
 fn Vacancies.add_slots(edit self, pool: Size, ranks: [Size]) {
   proved require pool < @pools.size, every rank in ranks { rank < @shape()[pool] }
-  proved require is_even(@slots, @shape()[pool])
+  proved require has_equal_supplies(@slots, @shape()[pool])
 
   claim identical(@first_sets, old @first_sets) and @shape() == old @shape()
   claim are_added(old @slots, @slots, pool, ranks)
@@ -194,11 +194,11 @@ fn Vacancies.add_slot(edit self, pool: Size, rank: Size) {
   }
 }
 
-// The earliest free slot of those orders of a pool that are short, or a blank if none is.
+// The earliest free slot of those orders of a pool that are short, or `absent` if none is.
 fn offer(supplies: [Supply]) -> Int {
   claim is_offer(result, supplies)
 
-  var most = 0, earliest = blank
+  var most = 0, earliest = absent
   for done, supply in supplies {
     invariant every earlier in supplies[..done] { earlier.held <= most }
     invariant most == 0 or any other in supplies { other.held == most }
@@ -211,7 +211,7 @@ fn offer(supplies: [Supply]) -> Int {
       earlier.held >= most or every item in earlier.free.items() { earliest <= item }
     }
 
-    invariant earliest == blank
+    invariant earliest == absent
       or any earlier in supplies { earlier.held < most and earlier.free.items().has(earliest) }
 
     if supply.held < most { earliest = min(earliest, supply.free.lowest()) }
@@ -240,7 +240,7 @@ pub spec fn are_slots_of(slots: [Slot], sets: [List<Order>], size: Int) -> Bool 
   claim if result { slots.size == sets.size * size }
 
   slots.size == sets.size * size
-    and is_even(slots, size)
+    and has_equal_supplies(slots, size)
     and every at, slot in slots { is_slot_of(slot.pool, slot.rank, at, sets, size) }
 }
 
@@ -253,7 +253,7 @@ pub spec fn is_slot_of(pool: Int, rank: Int, at: Int, sets: [List<Order>], size:
 }
 
 // A pool has as many slots of one order as of another.
-pub spec fn is_even(slots: [Slot], size: Int) -> Bool {
+pub spec fn has_equal_supplies(slots: [Slot], size: Int) -> Bool {
   every pool: Int {
     every rank in 0..size { slot_count(slots, pool, rank) == slot_count(slots, pool, 0) }
   }

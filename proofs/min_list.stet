@@ -1,7 +1,7 @@
 part of min_list
 
 spec fn lowest_at(nodes: [Node], at: Int) -> Int {
-  if 0 <= at < nodes.size { nodes[at].lowest } else { blank }
+  if 0 <= at < nodes.size { nodes[at].lowest } else { absent }
 }
 
 // A node's `lowest` agrees with its item and its children.
@@ -13,7 +13,7 @@ spec fn is_current(nodes: [Node], at: Int) -> Bool {
 
 proof fn root_is_lowest(list: MinList) {
   claim every item in list.items() { lowest_at(list.nodes, 0) <= item }
-  claim lowest_at(list.nodes, 0) == blank or list.items().has(lowest_at(list.nodes, 0))
+  claim lowest_at(list.nodes, 0) == absent or list.items().has(lowest_at(list.nodes, 0))
 
   prove every at in 0..list.nodes.size { lowest_at(list.nodes, 0) <= list.nodes[at].item } by {
     root_is_no_higher(list, at)
@@ -35,7 +35,7 @@ proof fn lowest_is_an_item(list: MinList, at: Int) {
   require at >= 0
   decreases list.nodes.size - at
 
-  claim lowest_at(list.nodes, at) == blank or list.items().has(lowest_at(list.nodes, at))
+  claim lowest_at(list.nodes, at) == absent or list.items().has(lowest_at(list.nodes, at))
 
   if at >= list.nodes.size { return }
   lowest_is_an_item(list, 2 * at + 1)

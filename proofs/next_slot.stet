@@ -147,8 +147,8 @@ proof fn nothing_is_short(study: Study) {
   }
 }
 
-proof fn slots_are_even(study: Study) {
-  claim vacancies.is_even(study.vacancies.slots, study.set_size())
+proof fn supplies_are_equal(study: Study) {
+  claim vacancies.has_equal_supplies(study.vacancies.slots, study.set_size())
   claim every at, slot in study.vacancies.slots { slot.rank < study.set_size() } by {
     slot_has_its_order(study, at)
   }
@@ -166,7 +166,7 @@ proof fn wanted_slot_skips_none(study: Study, slot: Int) {
   if slot <= fresh { return }
   size = study.set_size()
   slots = study.vacancies.slots
-  slots_are_even(study)
+  supplies_are_equal(study)
   slot_has_its_order(study, slot)
   slot_has_its_order(study, fresh)
   prove fresh / size == slot / size == study.sets.size - 1

@@ -12,10 +12,10 @@ spec fn is_supply(supply: Supply, slots: [Slot], pool: Int, rank: Int) -> Bool {
     and (every at, slot in slots {
       slot.pool != pool
         or slot.rank != rank
-        or (slot.turn < items.size and items[slot.turn] == if slot.is_held { blank } else { at })
+        or (slot.turn < items.size and items[slot.turn] == if slot.is_held { absent } else { at })
     })
     and every turn, at in items {
-      at == blank
+      at == absent
         or (0 <= at < slots.size
           and slots[at].pool == pool
           and slots[at].rank == rank
@@ -34,7 +34,7 @@ spec fn is_offer(offer: Int, supplies: [Supply]) -> Bool {
   (every supply in supplies {
     not is_behind(supply, supplies) or every item in supply.free.items() { offer <= item }
   })
-    and (offer == blank or any supply in supplies {
+    and (offer == absent or any supply in supplies {
       is_behind(supply, supplies) and supply.free.items().has(offer)
     })
 }
@@ -106,7 +106,7 @@ proof fn holding_keeps_a_supply(
     now.held == was.held + (if is_held { 1 } else { -1 })
       and before[at].turn < was.free.items().size
       and now.free.items()
-        == was.free.items().with_item_at(before[at].turn, if is_held { blank } else { at })
+        == was.free.items().with_item_at(before[at].turn, if is_held { absent } else { at })
   } else {
     now == was
   }
@@ -187,7 +187,7 @@ proof fn behind_is_short(vacancies: Vacancies, at: Int) {
 }
 
 proof fn an_offer_is_wanted(vacancies: Vacancies, offer: Int) {
-  require offer != blank, vacancies.offers.items().has(offer)
+  require offer != absent, vacancies.offers.items().has(offer)
 
   claim is_wanted(vacancies.slots, offer)
 
@@ -243,7 +243,7 @@ proof fn a_set_keeps_the_fit(
   prove every set in 0..last { pool_of(sets[..last], set) == pool_of(sets, set) }
 
   prove every rank in 0..size { ranks.count(it => it == rank) == 1 }
-  prove is_even(after.slots, size)
+  prove has_equal_supplies(after.slots, size)
 }
 
 pub proof fn a_set_has_its_slots(slots: [Slot], sets: [List<Order>], size: Int, set: Int) {
@@ -271,7 +271,9 @@ pub proof fn a_set_has_its_slots(slots: [Slot], sets: [List<Order>], size: Int, 
 
 // A short order has a free slot in one of its pool's sets.
 pub proof fn a_short_order_is_wanted(slots: [Slot], size: Int, at: Int) {
-  require is_even(slots, size), is_short(slots, at), every slot in slots { slot.rank < size }
+  require has_equal_supplies(slots, size),
+    is_short(slots, at),
+    every slot in slots { slot.rank < size }
 
   claim any other in 0..slots.size { is_wanted(slots, other) }
 
@@ -279,7 +281,9 @@ pub proof fn a_short_order_is_wanted(slots: [Slot], size: Int, at: Int) {
 }
 
 proof fn none_is_held_more(slots: [Slot], size: Int, at: Int) {
-  require is_even(slots, size), 0 <= at < slots.size, every slot in slots { slot.rank < size }
+  require has_equal_supplies(slots, size),
+    0 <= at < slots.size,
+    every slot in slots { slot.rank < size }
 
   pool = slots[at].pool
   claim every rank: Int {
@@ -292,7 +296,9 @@ proof fn none_is_held_more(slots: [Slot], size: Int, at: Int) {
 // If an order is short for want of just one slot, some other order of its pool has every slot held.
 // So any free slot of that pool is wanted too.
 pub proof fn every_free_slot_is_wanted(slots: [Slot], size: Int, at: Int, free: Int) {
-  require is_even(slots, size), is_wanted(slots, at), every slot in slots { slot.rank < size }
+  require has_equal_supplies(slots, size),
+    is_wanted(slots, at),
+    every slot in slots { slot.rank < size }
   require every other, slot in slots {
     other == at or slot.is_held or slot.pool != slots[at].pool or slot.rank != slots[at].rank
   }
