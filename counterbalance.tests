@@ -1,9 +1,7 @@
 import random
+import ./tests/helpers { study_with, unshuffled }
 
 const drinks: List<Text> = ["cola", "tonic", "water", "juice"]
-
-// The number that leaves a shuffled list as it was.
-fn unshuffled(limit: Int) -> Int { limit - 1 }
 
 data OutOfNumbers {}
 
@@ -69,18 +67,6 @@ test "a set is completed when each of its orders has been finished, by whoever e
   study.complete("di")
   expect study.completed_set(0) is some(people) and people.map(person => person.id) == ["di", "bo"]
   expect study.completed_set(1) is none
-}
-
-// Enrolls one participant for each letter: c completes, a is active and x drops out at the end.
-fn study_with(conditions: [Text], fates: Str) -> Study {
-  var study = Study(conditions)
-  for at, _ in fates.bytes { _ = study.enroll("p{at}", unshuffled) }
-  for at, fate in fates.bytes {
-    if fate == 'c' { study.complete("p{at}") }
-    if fate == 'x' { study.abandon("p{at}") }
-  }
-
-  study
 }
 
 test "a report counts only those who finished" {

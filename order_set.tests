@@ -1,3 +1,5 @@
+import ./tests/helpers { numbered_conditions }
+
 data OutOfNumbers {}
 
 fn drawn_from(conditions: [Text], numbers: [Int]) -> List<Order> {
@@ -12,8 +14,6 @@ test "the numbers shuffle the conditions, and then the orders" {
   spelled = drawn_from(["A", "B", "C", "D"], [0, 2, 1, 1, 0, 1]).map(order => order.join(""))
   expect spelled == ["CABD", "ADCB", "DBAC", "BCDA"]
 }
-
-fn names(count: Int) -> List<Text> { List.filled_by(count, number => "c{number}") }
 
 fn factorial(n: Int) -> Int {
   if n <= 1 { 1 } else { n * factorial(n - 1) }
@@ -31,7 +31,7 @@ test "over all the numbers that can be drawn, each place in a set gets every ord
   var counts = Map<(Int, Order), Int>(), sets = Map<List<Order>, Int>()
   for code in 0..factorial(n) * factorial(size) {
     var rest = code
-    orders = draw(names(n), limit => next_digit(edit rest, limit))
+    orders = draw(numbered_conditions(n), limit => next_digit(edit rest, limit))
     for place, order in orders { counts.increment((place, order)) }
     sets.increment(orders)
   }
@@ -51,7 +51,7 @@ test "however the orders are shuffled, shuffling the conditions gives each place
   var seen = Set<(Int, Order)>()
   for code in 0..factorial(n) {
     var rest = code + order_code * factorial(n)
-    for place, order in draw(names(n), limit => next_digit(edit rest, limit)) {
+    for place, order in draw(numbered_conditions(n), limit => next_digit(edit rest, limit)) {
       expect seen.add((place, order))
     }
   }
@@ -62,7 +62,7 @@ test "however the orders are shuffled, shuffling the conditions gives each place
 test "a draw asks for one number for each condition and each order, but the last of each" {
   (n, size) = each((1, 1), (2, 2), (3, 6), (4, 4), (5, 10), (8, 8), (9, 18))
   var limits = List<Int>()
-  _ = draw(names(n), limit => {
+  _ = draw(numbered_conditions(n), limit => {
     limits.push(limit)
     0
   })
@@ -72,7 +72,7 @@ test "a draw asks for one number for each condition and each order, but the last
 
 test "any order of a set can be drawn for any place, the mirrored ones too" {
   (n, size) = each((5, 10), (7, 14), (8, 8))
-  rows = williams.rows(names(n))
+  rows = williams.rows(numbered_conditions(n))
   for row in 0..size {
     for place in 0..size {
       // Only one swap does anything, and it exchanges these two.
@@ -81,7 +81,7 @@ test "any order of a set can be drawn for any place, the mirrored ones too" {
         if last == max(row, place) { min(row, place) } else { last }
       })
 
-      expect drawn_from(names(n), numbers)[place] == rows[row]
+      expect drawn_from(numbered_conditions(n), numbers)[place] == rows[row]
     }
   }
 }

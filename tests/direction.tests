@@ -3,6 +3,7 @@
 import counterbalance { Plan, Study }
 import json
 import unicode { Script }
+import ./helpers { study_with }
 
 const tea = "\u{5ea}\u{5d4}"
 const coffee = "\u{5e7}\u{5e4}\u{5d4}"
@@ -13,13 +14,7 @@ fn with_brackets(printed: Str) -> Text { printed.replace("\u{2068}", "[").replac
 
 // A set is handed out, and all but the last person finish.
 fn one_short(conditions: [Text]) -> Study {
-  var study = Study(conditions)
-  for number in 1..=study.set_size() {
-    id = study.enroll("p{number}", limit => limit - 1).id
-    if number < study.set_size() { study.complete(id) } else { study.abandon(id) }
-  }
-
-  study
+  study_with(conditions, "c".repeat(Study(conditions).set_size() - 1) + "x")
 }
 
 test "right-to-left names are isolated in tables and orders, and the marks take no width" {

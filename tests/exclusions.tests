@@ -2,35 +2,17 @@
 
 import counterbalance { Participant, Study }
 import json
-
-// Enrolls p1, p2 and so on, in sets that are all AB, BA.
-fn study_of(count: Int) -> Study {
-  var study = Study(["A", "B"])
-  for number in 1..=count { _ = study.enroll("p{number}", limit => limit - 1) }
-  study
-}
-
-fn finished_study_of(count: Int) -> Study {
-  var study = study_of(count)
-  for number in 1..=count { study.complete("p{number}") }
-  study
-}
-
-// Enrolls someone for whom no set should be opened, and returns their set, place and order.
-fn join(edit study: Study, id: Str) -> (Int, Int, Text) {
-  newcomer = study.enroll(id, _ => panic("no set is needed"))
-  (newcomer.set, newcomer.place, newcomer.order.join(""))
-}
+import ./helpers { refill, study_with }
 
 test "someone who is excluded stays listed, and their order goes to the next newcomer" {
-  var study = finished_study_of(2)
+  var study = study_with(["A", "B"], "cc")
   study.exclude("p1", "failed attention check")
   expect study.completed_set(0) is none
   expect study.report().needed_orders == [["A", "B"]]
   expect "{study.report()}".starts_with("1 completed, 0 active, 0 abandoned, 1 excluded\n")
-  expect join(edit study, "p1") fails :already_enrolled("p1")
+  expect refill(edit study, "p1") fails :already_enrolled("p1")
 
-  expect join(edit study, "p3") == (0, 0, "AB")
+  expect refill(edit study, "p3") == (0, 0, "AB")
   study.complete("p3")
   expect study.report().is_balanced
   expect study.completed_set(0) is some(people) and people.map(person => person.id) == ["p3", "p2"]
@@ -45,14 +27,14 @@ test "someone who is excluded stays listed, and their order goes to the next new
 }
 
 test "after exclusions, a short order goes before an earlier one that's free" {
-  var study = finished_study_of(6)
+  var study = study_with(["A", "B"], "cccccc")
   for id in ["p1", "p4", "p6"] { study.exclude(id, "had a cold") }
   expect study.report().needed_orders == [["B", "A"]]
-  expect join(edit study, "p7") == (1, 1, "BA")
+  expect refill(edit study, "p7") == (1, 1, "BA")
 }
 
 test "only someone who finished can be excluded, only for a reason, and only once" {
-  var study = study_of(4)
+  var study = study_with(["A", "B"], "aaaa")
   study.abandon("p2")
   for id in ["p3", "p4"] { study.complete(id) }
   study.exclude("p4", "had a cold")
@@ -71,9 +53,9 @@ test "only someone who finished can be excluded, only for a reason, and only onc
 
 test "a reason is kept as it was written, and survives saving" (text: Text) {
   reason = " \"Cold\"{text}\n"
-  var study = finished_study_of(2)
+  var study = study_with(["A", "B"], "cc")
   study.exclude("p1", reason)
-  _ = join(edit study, "p3")
+  _ = refill(edit study, "p3")
   loaded = json.decode_saved<Study>(json.encode(study))
   expect loaded == study
   expect loaded.participants().map(person => person.reason) == [reason, none, none]
@@ -82,7 +64,7 @@ test "a reason is kept as it was written, and survives saving" (text: Text) {
 test "a saved study is refused unless just those who were excluded have a reason" {
   saved = `{"conditions":["A","B"],"sets":[[["A","B"],["B","A"]]],"participants":[`
     + `{"id":"p1","status":"excluded","set":0,"place":0,"reason":"had a cold"}]}`
-  var study = finished_study_of(1)
+  var study = study_with(["A", "B"], "c")
   study.exclude("p1", "had a cold")
   expect json.encode(study) == saved
 

@@ -3,6 +3,7 @@
 import counterbalance { Plan, Problem, Study }
 import json
 import unicode
+import ./helpers { unshuffled }
 
 expect Study(["cola", "cola\u{200e}"]) fails :repeated_condition("cola\u{200e}")
 expect Study(["\u{feff}Cola", "cola"]) fails :repeated_condition("cola")
@@ -45,8 +46,8 @@ test "a plan that an earlier version saved with such names loads, and is carried
       + `{"name":"north\u200b","quota":2,"sets":[]}],`
       + `"participants":[{"id":"n1","group":"north","status":"active","set":0,"place":0}]}`
   )
-  n2 = plan.enroll("n2", "north", limit => limit - 1)
-  m1 = plan.enroll("m1", "north\u{200b}", limit => limit - 1)
+  n2 = plan.enroll("n2", "north", unshuffled)
+  m1 = plan.enroll("m1", "north\u{200b}", unshuffled)
   expect (n2.set, n2.place) == (0, 1) and (m1.set, m1.place) == (0, 0)
   expect plan.members().map(member => member.group) == ["north", "north", "north\u{200b}"]
   plan.add_group("south", 2)
@@ -183,9 +184,9 @@ test "a saved group that looks blank can be used, but no new group may look like
   )
   expect plan.add_group("North", 2) fails :repeated_group("North")
   expect plan.add_group("\u{200b}", 2) fails :blank_group
-  expect plan.enroll("x", "north", limit => limit - 1) fails :unknown_group("north")
+  expect plan.enroll("x", "north", unshuffled) fails :unknown_group("north")
 
-  newcomer = plan.enroll("x", "\u{200b}", limit => limit - 1)
+  newcomer = plan.enroll("x", "\u{200b}", unshuffled)
   expect (newcomer.set, newcomer.place) == (0, 0)
   plan.set_quota("\u{200b}", 4)
   plan.add_group("south", 2)

@@ -3,8 +3,7 @@
 import counterbalance { Order, Participant, Report, Status, Study }
 import json
 import random
-
-fn names(count: Int) -> List<Text> { List.filled_by(count, number => "c{number}") }
+import ./helpers { numbered_conditions }
 
 fn positions(orders: [Order], conditions: [Text]) -> List<List<Int>> {
   conditions.map(
@@ -228,7 +227,9 @@ test "a study agrees with a plain list of people" (
   seed: u8,
   steps: List<Step>,
 ) {
-  var study = Study(names(count)), people = List<Participant>(), rng = random.new(seed)
+  var study = Study(numbered_conditions(count))
+  var people = List<Participant>()
+  var rng = random.new(seed)
   for step in steps {
     match step {
       :enroll(crowd) => for _ in 0..crowd { enroll(edit study, edit people, edit rng) }
@@ -272,7 +273,9 @@ test "newcomers get the model's places, after any share of a larger study drops 
   exclusion_chance: u8,
   reinstatement_chance: u8,
 ) {
-  var study = Study(names(count)), people = List<Participant>(), rng = random.new(seed)
+  var study = Study(numbered_conditions(count))
+  var people = List<Participant>()
+  var rng = random.new(seed)
   for chance in dropout_chances {
     for _ in 0..rng.below(30) { enroll(edit study, edit people, edit rng) }
     for edit person in people {
@@ -296,7 +299,9 @@ test "a mistake that's taken back at once leaves a study as it was, whatever cam
   count: ConditionCount,
   seed: u8,
 ) {
-  var study = Study(names(count)), people = List<Participant>(), rng = random.new(seed)
+  var study = Study(numbered_conditions(count))
+  var people = List<Participant>()
+  var rng = random.new(seed)
   for _ in 0..30 {
     enroll(edit study, edit people, edit rng)
     end(edit study, edit people[rng.below(people.size)], :completed)
@@ -320,7 +325,7 @@ test "a mistake that's taken back at once leaves a study as it was, whatever cam
 
 test "a report pools the sets that have the same orders, however they were shuffled" {
   count = each(2..=9)
-  var study = Study(names(count)), rng = random.new(each(1, 2, 3))
+  var study = Study(numbered_conditions(count)), rng = random.new(each(1, 2, 3))
   size = study.set_size()
   for number in 0..6 * size {
     // Chance seldom repeats a large square, so every other set has its conditions unshuffled.
@@ -340,7 +345,7 @@ test "a report pools the sets that have the same orders, however they were shuff
 }
 
 test "a completed set is balanced, for each number of conditions up to 21" {
-  var study = Study(names(each(1..=21))), rng = random.new(7)
+  var study = Study(numbered_conditions(each(1..=21))), rng = random.new(7)
   for number in 0..study.set_size() {
     _ = study.enroll("p{number}", limit => rng.below(limit))
     study.complete("p{number}")
@@ -356,7 +361,7 @@ fn chosen(people: [Participant], mask: Int) -> List<Participant> {
 
 test "no fewer completions would restore balance, whoever has finished" {
   (count, size) = each((2, 8), (3, 12), (4, 8))
-  var enrolled = Study(names(count)), rng = random.new(3)
+  var enrolled = Study(numbered_conditions(count)), rng = random.new(3)
   people = List.filled_by(size, number => enrolled.enroll("{number}", limit => rng.below(limit)))
   masks = List.filled_by(1 << size, mask => mask)
   goals = masks.filter(
@@ -377,9 +382,9 @@ test "every set is drawn afresh, just as a new study's first would be" (
   count: ConditionCount,
   seed: u8,
 ) {
-  var study = Study(names(count)), rng = random.new(seed)
+  var study = Study(numbered_conditions(count)), rng = random.new(seed)
   for set in 0..30 {
-    var fresh = Study(names(count)), same_rng = copy rng
+    var fresh = Study(numbered_conditions(count)), same_rng = copy rng
     _ = fresh.enroll("first", limit => same_rng.below(limit))
     for place in 0..study.set_size() {
       _ = study.enroll("{set}.{place}", limit => rng.below(limit))

@@ -4,6 +4,7 @@
 import counterbalance { GroupState, Member, Plan, Problem, Status, Study }
 import json
 import random
+import ./helpers { numbered_conditions }
 
 data Site { name: Text, quota: Int, study: Study }
 
@@ -179,7 +180,7 @@ test "a plan agrees with separate studies, and recruiting by its report finishes
   seed: u8,
   steps: List<Step>,
 ) {
-  study = Study(List.filled_by(count, number => "c{number}"))
+  study = Study(numbered_conditions(count))
   quotas: List<(Text, Int)> = [("north", study.set_size()), ("south", 2 * study.set_size())]
   var plan = Plan(study.conditions, quotas), rng = random.new(seed)
   var model = Model { sites: quotas.map(((name, quota)) => Site { name, quota, study }) }

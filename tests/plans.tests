@@ -2,6 +2,7 @@
 
 import counterbalance { GroupState, Member, Participant, Plan, Problem, Study }
 import json
+import ./helpers { join_group, old_save, refill_group }
 
 const abc: List<Text> = ["A", "B", "C"]
 
@@ -44,22 +45,10 @@ test "a group can be added later, and one that's refused leaves no trace" {
   expect plan == Plan(abc, [("north", 6), ("east", 12)])
 }
 
-// Enrolls someone, in sets that are all AB, BA, and returns their set, place and order.
-fn join(edit plan: Plan, id: Str, group: Str) -> (Int, Int, Text) {
-  newcomer = plan.enroll(id, group, limit => limit - 1)
-  (newcomer.set, newcomer.place, newcomer.order.join(""))
-}
-
-// The same, for someone who shouldn't need a random number.
-fn refill(edit plan: Plan, id: Str, group: Str) -> (Int, Int, Text) {
-  newcomer = plan.enroll(id, group, _ => panic("no set is needed"))
-  (newcomer.set, newcomer.place, newcomer.order.join(""))
-}
-
 // A refusal draws no random number, and changes nothing.
 fn refusal(plan: Plan, id: Str, group: Str) -> Problem? {
   var tried = copy plan
-  _ = refill(edit tried, id, group) catch problem {
+  _ = refill_group(edit tried, id, group) catch problem {
     expect tried == plan
     return problem
   }
@@ -74,16 +63,16 @@ fn standing(plan: Plan) -> List<(GroupState, Size)> {
 // North is full, n1 having been replaced, and south has a place left. Nobody has finished.
 fn two_sites() -> Plan {
   var plan = Plan(["A", "B"], [("north", 2), ("south", 4)])
-  expect join(edit plan, "n1", "north") == (0, 0, "AB")
-  expect refill(edit plan, "n2", "north") == (0, 1, "BA")
+  expect join_group(edit plan, "n1", "north") == (0, 0, "AB")
+  expect refill_group(edit plan, "n2", "north") == (0, 1, "BA")
   expect refusal(plan, "n3", "north") == :group_is_waiting("north")
   plan.abandon("n1")
-  expect join(edit plan, "s1", "south") == (0, 0, "AB")
-  expect refill(edit plan, "s2", "south") == (0, 1, "BA")
-  expect join(edit plan, "s3", "south") == (1, 0, "AB")
+  expect join_group(edit plan, "s1", "south") == (0, 0, "AB")
+  expect refill_group(edit plan, "s2", "south") == (0, 1, "BA")
+  expect join_group(edit plan, "s3", "south") == (1, 0, "AB")
   expect refusal(plan, "n1", "south") == :already_enrolled("n1")
   expect refusal(plan, "n1", "North") == :unknown_group("North")
-  expect refill(edit plan, "n3", "north") == (0, 0, "AB")
+  expect refill_group(edit plan, "n3", "north") == (0, 0, "AB")
   plan
 }
 
@@ -127,7 +116,7 @@ test "an exclusion opens a group that was done" {
   }
 
   expect refusal(plan, "n2", "south") == :already_enrolled("n2")
-  expect refill(edit plan, "n4", "north") == (0, 1, "BA")
+  expect refill_group(edit plan, "n4", "north") == (0, 1, "BA")
 }
 
 test "a plan refuses what a study would, and then changes nothing" {
@@ -171,17 +160,8 @@ test "a set still counts as opened when everyone in it has dropped out" {
   expect plan.set_quota("south", 2) fails :quota_too_low(2, 2)
 }
 
-const pilot = `{"conditions":["A","B"],`
-  + `"sets":[[["A","B"],["B","A"]],[["A","B"],["B","A"]],[["A","B"],["B","A"]]],"participants":[`
-  + `{"id":"p1","status":"abandoned","set":0,"place":0},`
-  + `{"id":"p2","status":"completed","set":0,"place":1},`
-  + `{"id":"p3","status":"completed","set":1,"place":0},`
-  + `{"id":"p4","status":"abandoned","set":1,"place":1},`
-  + `{"id":"p5","status":"completed","set":2,"place":0},`
-  + `{"id":"p6","status":"abandoned","set":2,"place":1}]}`
-
 test "a study that an earlier version saved becomes a plan's first group" {
-  study = json.decode_saved<Study>(pilot)
+  study = json.decode_saved<Study>(old_save)
   expect Plan.from_study(study, "pilot", 4) fails :quota_too_low(4, 3)
   expect Plan.from_study(study, "pilot", 7) fails :bad_quota(7, 2)
   expect Plan.from_study(study, " ", 6) fails :blank_group
@@ -189,9 +169,9 @@ test "a study that an earlier version saved becomes a plan's first group" {
   var plan = Plan.from_study(study, "pilot", 6)
   expect plan.members().map(member => member.participant) == study.participants()
   expect standing(plan) == [(:open, 3)]
-  expect refill(edit plan, "p7", "pilot") == (1, 1, "BA")
-  expect refill(edit plan, "p8", "pilot") == (0, 0, "AB")
-  expect refill(edit plan, "p9", "pilot") == (2, 1, "BA")
+  expect refill_group(edit plan, "p7", "pilot") == (1, 1, "BA")
+  expect refill_group(edit plan, "p8", "pilot") == (0, 0, "AB")
+  expect refill_group(edit plan, "p9", "pilot") == (2, 1, "BA")
   expect refusal(plan, "p10", "pilot") == :group_is_waiting("pilot")
   for id in ["p7", "p8", "p9"] { plan.complete(id) }
   expect plan.report().is_done and plan.report().groups[0].report.is_balanced
@@ -262,11 +242,11 @@ test "a plan goes on after it's saved and loaded" {
   var plan = json.decode_saved<Plan>(json.encode(saved))
   expect plan == saved and plan.members() == saved.members()
   expect plan.group("north")?.state() == :open
-  expect refill(edit plan, "n4", "north") == (0, 1, "BA")
+  expect refill_group(edit plan, "n4", "north") == (0, 1, "BA")
 
   expect plan.set_quota("south", 2) fails :quota_too_low(2, 2)
   plan.set_quota("north", 4)
-  expect join(edit plan, "n5", "north") == (1, 0, "AB")
+  expect join_group(edit plan, "n5", "north") == (1, 0, "AB")
   expect plan.set_quota("north", 2) fails :quota_too_low(2, 2)
 
   plan.add_group("east", 2)
@@ -282,9 +262,9 @@ test "a plan goes on after it's saved and loaded" {
 
 test "a group that an exclusion opened is done again once that's taken back" {
   var plan = Plan(["A", "B"], [("north", 2), ("south", 2)])
-  for id in ["n1", "n2"] { _ = join(edit plan, id, "north") }
+  for id in ["n1", "n2"] { _ = join_group(edit plan, id, "north") }
   for id in ["n1", "n2"] { plan.complete(id) }
-  _ = join(edit plan, "s1", "south")
+  _ = join_group(edit plan, "s1", "south")
   before = copy plan
   plan.exclude("n2", "had a cold")
   expect standing(plan) == [(:open, 1), (:open, 1)]

@@ -3,21 +3,7 @@
 import counterbalance { Order, Study }
 import json
 import random
-
-// The number that leaves a shuffled list as it was.
-fn unshuffled(limit: Int) -> Int { limit - 1 }
-
-// Enrolls p1, p2 and so on, one for each letter. Then c completes, a stays active and x drops out.
-fn study_with(conditions: [Text], fates: Str) -> Study {
-  var study = Study(conditions)
-  for at, _ in fates.bytes { _ = study.enroll("p{at + 1}", unshuffled) }
-  for at, fate in fates.bytes {
-    if fate == 'c' { study.complete("p{at + 1}") }
-    if fate == 'x' { study.abandon("p{at + 1}") }
-  }
-
-  study
-}
+import ./helpers { numbered_conditions, old_save, refill, settle, study_with, unshuffled }
 
 test "a newcomer gets the order that the report asks for, and restores balance" {
   var study = study_with(["A", "B"], "xccxcx")
@@ -28,41 +14,35 @@ test "a newcomer gets the order that the report asks for, and restores balance" 
   expect study.report().is_balanced and study.report().completions_to_finish == 2
 }
 
-// Enrolls someone for whom no set should be opened, and returns their set, place and order.
-fn join(edit study: Study, id: Str) -> (Int, Int, Text) {
-  newcomer = study.enroll(id, _ => panic("no set is needed"))
-  (newcomer.set, newcomer.place, newcomer.order.join(""))
-}
-
 test "the other abandoned orders follow, before a set is opened" {
   var study = study_with(["A", "B"], "xccxcx")
-  expect join(edit study, "p7") == (1, 1, "BA")
+  expect refill(edit study, "p7") == (1, 1, "BA")
   study.complete("p7")
-  expect join(edit study, "p8") == (0, 0, "AB")
-  expect join(edit study, "p9") == (2, 1, "BA")
+  expect refill(edit study, "p8") == (0, 0, "AB")
+  expect refill(edit study, "p9") == (2, 1, "BA")
   expect study.enroll("p10", unshuffled).set == 3
 }
 
 test "a recruit holds their order while they're active, and not once they drop out" {
   var study = study_with(["A", "B"], "xccxcx")
-  _ = join(edit study, "p7")
+  _ = refill(edit study, "p7")
   var after_dropout = copy study
   after_dropout.abandon("p7")
-  expect join(edit study, "p8") == (0, 0, "AB")
-  expect join(edit after_dropout, "p8") == (1, 1, "BA")
+  expect refill(edit study, "p8") == (0, 0, "AB")
+  expect refill(edit after_dropout, "p8") == (1, 1, "BA")
 }
 
 test "an order can be short before anyone has finished" {
   var study = study_with(["A", "B"], "xaaxax")
   expect study.report().is_balanced
-  expect join(edit study, "p7") == (1, 1, "BA")
+  expect refill(edit study, "p7") == (1, 1, "BA")
 }
 
 test "recruits who enroll together get the listed orders" {
   var study = study_with(["A", "B", "C"], "xxxxxc" + "ccccxx" + "cccccx")
   expect study.report().needed_orders == [["A", "C", "B"], ["B", "A", "C"]]
-  expect join(edit study, "p19") == (0, 4, "ACB")
-  expect join(edit study, "p20") == (1, 5, "BAC")
+  expect refill(edit study, "p19") == (0, 4, "ACB")
+  expect refill(edit study, "p20") == (1, 5, "BAC")
   for id in ["p19", "p20"] { study.complete(id) }
   expect study.report().is_balanced and study.report().completions_to_finish == 6
 }
@@ -76,34 +56,26 @@ test "a short order that nobody has had goes before an abandoned one that isn't 
   expect study.report().completions_to_balance() == 3
 
   for place in 1..4 {
-    expect join(edit study, "p{5 + place}") == (1, place, study.sets[1][place].join(""))
+    expect refill(edit study, "p{5 + place}") == (1, place, study.sets[1][place].join(""))
   }
 
   for number in 6..=8 { study.complete("p{number}") }
   expect study.report().is_balanced
   for place in 0..4 {
-    expect join(edit study, "p{9 + place}") == (0, place, study.sets[0][place].join(""))
+    expect refill(edit study, "p{9 + place}") == (0, place, study.sets[0][place].join(""))
   }
 
   expect study.enroll("p13", unshuffled).set == 2
 }
 
 test "a study that an earlier version saved gives out the short order" {
-  saved = `{"conditions":["A","B"],`
-    + `"sets":[[["A","B"],["B","A"]],[["A","B"],["B","A"]],[["A","B"],["B","A"]]],"participants":[`
-    + `{"id":"p1","status":"abandoned","set":0,"place":0},`
-    + `{"id":"p2","status":"completed","set":0,"place":1},`
-    + `{"id":"p3","status":"completed","set":1,"place":0},`
-    + `{"id":"p4","status":"abandoned","set":1,"place":1},`
-    + `{"id":"p5","status":"completed","set":2,"place":0},`
-    + `{"id":"p6","status":"abandoned","set":2,"place":1}]}`
-  var study = json.decode_saved<Study>(saved)
-  expect study == study_with(["A", "B"], "xccxcx") and json.encode(study) == saved
-  expect join(edit study, "p7") == (1, 1, "BA")
+  var study = json.decode_saved<Study>(old_save)
+  expect study == study_with(["A", "B"], "xccxcx") and json.encode(study) == old_save
+  expect refill(edit study, "p7") == (1, 1, "BA")
 }
 
 test "with no dropouts, places go out in sequence" {
-  var study = Study(List.filled_by(each(1..=7), number => "c{number}")), rng = random.new(1)
+  var study = Study(numbered_conditions(each(1..=7))), rng = random.new(1)
   size = study.set_size()
   for number in 0..20 * size {
     newcomer = study.enroll("{number}", limit => rng.below(limit))
@@ -165,7 +137,7 @@ test "recruits get just the orders that a report lists, however they come and go
   reinstatement_chance: u8,
   events: List<Event>,
 ) {
-  var study = Study(List.filled_by(count, number => "c{number}")), rng = random.new(seed)
+  var study = Study(numbered_conditions(count)), rng = random.new(seed)
   for number, wave in waves {
     for at in 0..wave.crowd { _ = study.enroll("{number}.{at}", limit => rng.below(limit)) }
     for at in 0..wave.crowd {
@@ -192,7 +164,7 @@ test "recruits get just the orders that a report lists, however they come and go
 
 test "recruiting by a report restores balance, whoever has dropped out" {
   (count, size) = each((2, 9), (3, 12), (4, 11))
-  var enrolled = Study(List.filled_by(count, number => "c{number}")), rng = random.new(3)
+  var enrolled = Study(numbered_conditions(count)), rng = random.new(3)
   for number in 0..size { _ = enrolled.enroll("{number}", limit => rng.below(limit)) }
 
   // A mask has a bit for each participant, which is set if they dropped out.
@@ -262,11 +234,7 @@ fn study_of_two_pools(conditions: [Text], fates: Str, odd_set: Int) -> Study {
     })
   }
 
-  for at, fate in fates.bytes {
-    if fate == 'c' { study.complete("p{at + 1}") }
-    if fate == 'x' { study.abandon("p{at + 1}") }
-  }
-
+  settle(edit study, fates)
   study
 }
 
@@ -289,7 +257,7 @@ test "needed orders are listed pool by pool, and recruits get the free ones by s
 
   expect "{study.report()}".ends_with("\n\n{ending}")
   var loaded = json.decode_saved<Study>(json.encode(study))
-  expect List.filled_by(5, number => join(edit loaded, "p{9 + number}"))
+  expect List.filled_by(5, number => refill(edit loaded, "p{9 + number}"))
     == [(0, 0, "BADC"), (0, 2, "CDAB"), (0, 3, "DBCA"), (1, 0, "ABDC"), (1, 1, "BCAD")]
 }
 

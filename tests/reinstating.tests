@@ -2,25 +2,7 @@
 
 import counterbalance { Participant, Plan, Study }
 import json
-
-// Enrolls p1, p2 and so on, in sets that are all AB, BA.
-fn study_of(count: Int) -> Study {
-  var study = Study(["A", "B"])
-  for number in 1..=count { _ = join(edit study, "p{number}") }
-  study
-}
-
-fn finished_study_of(count: Int) -> Study {
-  var study = study_of(count)
-  for number in 1..=count { study.complete("p{number}") }
-  study
-}
-
-// Enrolls someone, and returns their set, place and order.
-fn join(edit study: Study, id: Str) -> (Int, Int, Text) {
-  newcomer = study.enroll(id, limit => limit - 1)
-  (newcomer.set, newcomer.place, newcomer.order.join(""))
-}
+import ./helpers { join, study_with }
 
 // An active participant drops out, or finishes and is excluded.
 fn lose(edit study: Study, id: Str, is_excluded: Bool) {
@@ -33,7 +15,7 @@ fn lose(edit study: Study, id: Str, is_excluded: Bool) {
 }
 
 test "a dropout who's reinstated is active again, and their place is no longer free" {
-  var study = study_of(2)
+  var study = study_with(["A", "B"], "aa")
   study.abandon("p1")
   expect study.reinstate("p1")
     == Participant { id: "p1", status: :active, set: 0, place: 0, order: ["A", "B"] }
@@ -43,7 +25,7 @@ test "a dropout who's reinstated is active again, and their place is no longer f
 }
 
 test "an exclusion that's taken back leaves no trace, and can be made again" {
-  var study = finished_study_of(2)
+  var study = study_with(["A", "B"], "cc")
   saved = json.encode(study)
   study.exclude("p1", "failed attention check")
   expect study.reinstate("p1")
@@ -51,14 +33,14 @@ test "an exclusion that's taken back leaves no trace, and can be made again" {
   expect "{study.report()}".starts_with("2 completed, 0 active, 0 abandoned\n")
   expect study.report().is_balanced
   expect study.completed_set(0) is some(people) and people.map(person => person.id) == ["p1", "p2"]
-  expect json.encode(study) == saved and study == finished_study_of(2)
+  expect json.encode(study) == saved and study == study_with(["A", "B"], "cc")
 
   study.exclude("p1", "had a cold")
   expect study.participant("p1")?.reason == "had a cold"
 }
 
 test "an order that was short stops being so when its holder is reinstated" {
-  var study = finished_study_of(6)
+  var study = study_with(["A", "B"], "cccccc")
   for id in ["p1", "p4", "p6"] { study.exclude(id, "had a cold") }
   expect study.report().needed_orders == [["B", "A"]]
   _ = study.reinstate("p6")
@@ -68,7 +50,7 @@ test "an order that was short stops being so when its holder is reinstated" {
 }
 
 test "only someone who dropped out or was excluded can be reinstated, as often as that happens" {
-  var study = study_of(2)
+  var study = study_with(["A", "B"], "aa")
   study.complete("p2")
   before = copy study
   expect study.reinstate("p1") fails :already_active("p1")
@@ -83,11 +65,11 @@ test "only someone who dropped out or was excluded can be reinstated, as often a
   study.abandon("p1")
   _ = study.reinstate("p1")
   study.complete("p1")
-  expect study.report().is_balanced and study == finished_study_of(2)
+  expect study.report().is_balanced and study == study_with(["A", "B"], "cc")
 }
 
 test "nobody is reinstated while their replacement is active or completed" {
-  var study = study_of(2)
+  var study = study_with(["A", "B"], "aa")
   lose(edit study, "p1", each(false, true))
   expect join(edit study, "p3") == (0, 0, "AB")
   if each(false, true) { study.complete("p3") }
@@ -97,7 +79,7 @@ test "nobody is reinstated while their replacement is active or completed" {
 }
 
 test "nobody is moved to another set, even if it has their order free" {
-  var study = study_of(4)
+  var study = study_with(["A", "B"], "aaaa")
   study.abandon("p1")
   expect join(edit study, "p5") == (0, 0, "AB")
   study.abandon("p3")
@@ -105,7 +87,7 @@ test "nobody is moved to another set, even if it has their order free" {
 }
 
 test "a place that's free again goes to whichever of its former holders is reinstated first" {
-  var study = study_of(2)
+  var study = study_with(["A", "B"], "aa")
   lose(edit study, "p1", each(false, true))
   expect join(edit study, "p3") == (0, 0, "AB")
   lose(edit study, "p3", each(false, true))
@@ -119,7 +101,7 @@ test "a place that's free again goes to whichever of its former holders is reins
 }
 
 test "reinstating someone in a plan doesn't change the study that the plan was made from" {
-  var study = finished_study_of(2)
+  var study = study_with(["A", "B"], "cc")
   for id in ["p1", "p2"] { study.exclude(id, "late") }
   expect "{study.report()}".ends_with("\n\nBalanced.\nFinishing every opened set takes 2 more.")
 

@@ -1,6 +1,7 @@
 // A caller can build or edit a Report, so printing mustn't rely on where it came from.
 
 import counterbalance { Order, Plan, PlanReport, Report, Study }
+import ./helpers { study_with }
 
 test "any report can be printed" (report: Report) {
   expect "{report}".starts_with("{report.completed} completed")
@@ -12,11 +13,7 @@ test "a report whose rows are too short still prints" {
 }
 
 // The report of a study in which only the first participant has finished.
-fn first_report(conditions: [Text]) -> Report {
-  var study = Study(conditions)
-  study.complete(study.enroll("ann", limit => limit - 1).id)
-  study.report()
-}
+fn first_report(conditions: [Text]) -> Report { study_with(conditions, "c").report() }
 
 test "a line ending in a name doesn't break the line of a needed order" {
   // Names are like this when a file from Windows is split at each line feed.

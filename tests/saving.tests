@@ -1,6 +1,7 @@
 import counterbalance { Plan, Study }
 import json
 import random
+import ./helpers { unshuffled }
 
 const saved = `{"conditions":["A","B"],"sets":[[["A","B"],["B","A"]]],"participants":[`
   + `{"id":"ann","status":"abandoned","set":0,"place":0},`
@@ -9,10 +10,10 @@ const saved = `{"conditions":["A","B"],"sets":[[["A","B"],["B","A"]]],"participa
 
 test "a study is saved as its conditions, its sets and its participants" {
   var study = Study(["A", "B"])
-  for id in ["ann", "bo"] { _ = study.enroll(id, limit => limit - 1) }
+  for id in ["ann", "bo"] { _ = study.enroll(id, unshuffled) }
   study.abandon("ann")
   study.complete("bo")
-  _ = study.enroll("cy", limit => limit - 1)
+  _ = study.enroll("cy", unshuffled)
   expect json.encode(study) == saved
   expect json.decode_saved<Study>(saved) == study
 }
@@ -25,7 +26,7 @@ test "a study loads with its fields in any sequence and a null reason, and is sa
   expect json.encode(study)
     == `{"conditions":["A","B"],"sets":[[["B","A"],["A","B"]]],`
       + `"participants":[{"id":"ann","status":"active","set":0,"place":0}]}`
-  newcomer = study.enroll("bo", limit => limit - 1)
+  newcomer = study.enroll("bo", unshuffled)
   expect newcomer.order == ["A", "B"] and (newcomer.set, newcomer.place) == (0, 1)
 }
 
@@ -104,11 +105,11 @@ const saved_plan = `{"conditions":["A","B"],"groups":[`
 
 test "a plan is saved as its conditions, its groups and its participants" {
   var plan = Plan(["A", "B"], [("north", 2), ("south", 4), ("east", 6)])
-  plan.complete(plan.enroll("n1", "north", limit => limit - 1).id)
+  plan.complete(plan.enroll("n1", "north", unshuffled).id)
   plan.exclude("n1", "had a cold")
-  for id in ["s1", "s2", "s3"] { _ = plan.enroll(id, "south", limit => limit - 1) }
+  for id in ["s1", "s2", "s3"] { _ = plan.enroll(id, "south", unshuffled) }
   plan.abandon("s3")
-  _ = plan.enroll("n2", "north", limit => limit - 1)
+  _ = plan.enroll("n2", "north", unshuffled)
   expect json.encode(plan) == saved_plan
   expect json.decode_saved<Plan>(saved_plan) == plan
 }

@@ -1,18 +1,7 @@
 // A report tells the orders that someone is already doing from those that need a recruit.
 
 import counterbalance { Plan, Study }
-
-// Enrolls p1, p2 and so on, one for each letter. Then c completes, a stays active and x drops out.
-fn study_with(conditions: [Text], fates: Str) -> Study {
-  var study = Study(conditions)
-  for at, _ in fates.bytes { _ = study.enroll("p{at + 1}", limit => limit - 1) }
-  for at, fate in fates.bytes {
-    if fate == 'c' { study.complete("p{at + 1}") }
-    if fate == 'x' { study.abandon("p{at + 1}") }
-  }
-
-  study
-}
+import ./helpers { study_with, unshuffled }
 
 // What a printed report says after its tables.
 fn verdict(study: Study) -> Text {
@@ -85,8 +74,8 @@ test "a report says nothing of what's under way once nobody is active" {
 
 test "each group of a plan goes by its own people" {
   var plan = Plan(["A", "B"], [("north", 6), ("south", 2)])
-  for id in ["n1", "n2", "n3"] { _ = plan.enroll(id, "north", limit => limit - 1) }
-  for id in ["s1", "s2"] { _ = plan.enroll(id, "south", limit => limit - 1) }
+  for id in ["n1", "n2", "n3"] { _ = plan.enroll(id, "north", unshuffled) }
+  for id in ["s1", "s2"] { _ = plan.enroll(id, "south", unshuffled) }
   for id in ["n1", "n2", "s2"] { plan.complete(id) }
   plan.abandon("s1")
   expect plan.member("n3")?.participant.order == ["A", "B"]
