@@ -60,22 +60,3 @@ test "a reason is kept as it was written, and survives saving" (text: Text) {
   expect loaded == study
   expect loaded.participants().map(person => person.reason) == [reason, none, none]
 }
-
-test "a saved study is refused unless just those who were excluded have a reason" {
-  saved = `{"conditions":["A","B"],"sets":[[["A","B"],["B","A"]]],"participants":[`
-    + `{"id":"p1","status":"excluded","set":0,"place":0,"reason":"had a cold"}]}`
-  var study = study_with(["A", "B"], "c")
-  study.exclude("p1", "had a cold")
-  expect json.encode(study) == saved
-
-  (good, bad) = each(
-    (`,"reason":"had a cold"`, ""),
-    (`"had a cold"`, `null`),
-    (`"had a cold"`, `"  "`),
-    ("excluded", "active"),
-    ("excluded", "completed"),
-    ("excluded", "abandoned"),
-  )
-
-  expect json.decode_saved<Study>(saved.replace(good, bad)) fails json.Error { .. }
-}

@@ -1,5 +1,5 @@
-// Checks a plan against the ticket's words. Each group is modeled as a quota and a separate study,
-// which model.tests checks, and whose people are counted afresh for each question.
+// Checks a plan against a plain model. Each group is modeled as a quota and a separate study, which
+// model.tests checks, and whose people are counted afresh for each question.
 
 import counterbalance { GroupState, Member, Plan, Problem, Status, Study }
 import json

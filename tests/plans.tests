@@ -1,10 +1,8 @@
 // A plan has groups, each of which is a study that stops at its quota.
 
-import counterbalance { GroupState, Member, Participant, Plan, Problem, Study }
+import counterbalance { Member, Participant, Plan, Study }
 import json
-import ./helpers { join_group, old_save, refill_group }
-
-const abc: List<Text> = ["A", "B", "C"]
+import ./helpers { abc, north_is_done, old_save, refill_group, refusal, standing, two_sites }
 
 test "a quota is a positive multiple of the set size, up to a billion" {
   plan = Plan(abc, [("north", 6), ("south", 12), ("east", 999_999_996)])
@@ -18,23 +16,6 @@ test "the refusal of any other quota gives the set size" {
   expect Plan(abc, [("north", 6), ("south", quota)]) fails :bad_quota(quota, 6)
 }
 
-expect Plan(abc, []) fails :no_groups
-expect Plan(abc, [(" ", 6)]) fails :blank_group
-expect Plan(abc, [("north", 6), ("", 5)]) fails :blank_group
-expect Plan(abc, [("North", 6), ("north ", 6)]) fails :repeated_group("north ")
-
-expect Plan(abc, [("Café", 6), ("east", 6), ("cafe\u{301}", 5)]) fails :repeated_group(
-  "cafe\u{301}"
-)
-
-expect Plan(["A", "a"], [("north", 2)]) fails :repeated_condition("a")
-
-test "a group is looked up exactly as it was written" {
-  plan = Plan(abc, [("north", 6), (" South", 12)])
-  expect plan.group("north")?.quota == 6 and plan.group(" South")?.quota == 12
-  expect plan.group(each("North", "South", " south", "", "east")) is none
-}
-
 test "a group can be added later, and one that's refused leaves no trace" {
   var plan = Plan(abc, [("north", 6)])
   expect plan.add_group("NORTH", 6) fails :repeated_group("NORTH")
@@ -43,43 +24,6 @@ test "a group can be added later, and one that's refused leaves no trace" {
   expect plan == Plan(abc, [("north", 6)])
   plan.add_group("east", 12)
   expect plan == Plan(abc, [("north", 6), ("east", 12)])
-}
-
-// A refusal draws no random number, and changes nothing.
-fn refusal(plan: Plan, id: Str, group: Str) -> Problem? {
-  var tried = copy plan
-  _ = refill_group(edit tried, id, group) catch problem {
-    expect tried == plan
-    return problem
-  }
-
-  none
-}
-
-fn standing(plan: Plan) -> List<(GroupState, Size)> {
-  plan.groups.map(group => (group.state(), group.to_recruit()))
-}
-
-// North is full, n1 having been replaced, and south has a place left. Nobody has finished.
-fn two_sites() -> Plan {
-  var plan = Plan(["A", "B"], [("north", 2), ("south", 4)])
-  expect join_group(edit plan, "n1", "north") == (0, 0, "AB")
-  expect refill_group(edit plan, "n2", "north") == (0, 1, "BA")
-  expect refusal(plan, "n3", "north") == :group_is_waiting("north")
-  plan.abandon("n1")
-  expect join_group(edit plan, "s1", "south") == (0, 0, "AB")
-  expect refill_group(edit plan, "s2", "south") == (0, 1, "BA")
-  expect join_group(edit plan, "s3", "south") == (1, 0, "AB")
-  expect refusal(plan, "n1", "south") == :already_enrolled("n1")
-  expect refusal(plan, "n1", "North") == :unknown_group("North")
-  expect refill_group(edit plan, "n3", "north") == (0, 0, "AB")
-  plan
-}
-
-fn north_is_done() -> Plan {
-  var plan = two_sites()
-  for id in ["n2", "n3", "s1"] { plan.complete(id) }
-  plan
 }
 
 test "each group has its own sets, and the plan lists everyone as they enrolled" {
@@ -180,44 +124,6 @@ test "a study that an earlier version saved becomes a plan's first group" {
   expect refusal(plan, "p1", "main") == :already_enrolled("p1")
 }
 
-test "a plan's report prints each group's heading and report, and then the totals" {
-  expect "{north_is_done().report()}" == """
-    north: done, 2 of 2 completed, 0 to recruit
-
-    2 completed, 0 active, 1 abandoned
-
-    Position  1  2
-    A         1  1
-    B         1  1
-
-    Followed by  A  B
-    A            0  1
-    B            1  0
-
-    Balanced.
-
-    south: open, 1 of 4 completed, 1 to recruit
-
-    1 completed, 2 active, 0 abandoned
-
-    Position  1  2
-    A         1  0
-    B         0  1
-
-    Followed by  A  B
-    A            0  1
-    B            0  0
-
-    Not balanced. 1 more completion would restore balance:
-      B, A (under way)
-    Finishing every opened set takes 3 more: 2 under way, 1 to enroll.
-
-    In all: 3 of 6 completed, 1 to recruit
-    """
-
-  expect "{two_sites().report()}".starts_with("north: waiting, 0 of 2 completed, 0 to recruit\n\n")
-}
-
 test "a plan's report adds up its groups" {
   var plan = north_is_done()
   plan.add_group("east", 10)
@@ -234,79 +140,4 @@ test "a plan's report adds up its groups" {
 test "totals can be far above the largest quota" {
   plan = Plan(abc[..2], List.filled_by(5, number => ("site {number}", 1_000_000_000)))
   expect "{plan.report()}".ends_with("\n\nIn all: 0 of 5000000000 completed, 5000000000 to recruit")
-}
-
-test "a plan goes on after it's saved and loaded" {
-  var saved = north_is_done()
-  saved.exclude("n2", "had a cold")
-  var plan = json.decode_saved<Plan>(json.encode(saved))
-  expect plan == saved and plan.members() == saved.members()
-  expect plan.group("north")?.state() == :open
-  expect refill_group(edit plan, "n4", "north") == (0, 1, "BA")
-
-  expect plan.set_quota("south", 2) fails :quota_too_low(2, 2)
-  plan.set_quota("north", 4)
-  expect join_group(edit plan, "n5", "north") == (1, 0, "AB")
-  expect plan.set_quota("north", 2) fails :quota_too_low(2, 2)
-
-  plan.add_group("east", 2)
-  printed = "{plan.report()}"
-  expect printed.lines().filter(line => line.ends_with("to recruit")) == [
-    "north: open, 1 of 4 completed, 1 to recruit",
-    "south: open, 1 of 4 completed, 1 to recruit",
-    "east: open, 0 of 2 completed, 2 to recruit",
-    "In all: 2 of 10 completed, 4 to recruit",
-  ]
-  expect printed.ends_with("\n\nIn all: 2 of 10 completed, 4 to recruit")
-}
-
-test "a group that an exclusion opened is done again once that's taken back" {
-  var plan = Plan(["A", "B"], [("north", 2), ("south", 2)])
-  for id in ["n1", "n2"] { _ = join_group(edit plan, id, "north") }
-  for id in ["n1", "n2"] { plan.complete(id) }
-  _ = join_group(edit plan, "s1", "south")
-  before = copy plan
-  plan.exclude("n2", "had a cold")
-  expect standing(plan) == [(:open, 1), (:open, 1)]
-
-  expect plan.reinstate("n2")
-    == Participant { id: "n2", status: :completed, set: 0, place: 1, order: ["B", "A"] }
-  expect "{plan.report()}".starts_with("north: done, 2 of 2 completed, 0 to recruit\n")
-  expect refusal(plan, "n3", "north") == :group_is_done("north")
-  expect "{plan.report()}".ends_with("\nIn all: 2 of 4 completed, 1 to recruit")
-  expect plan.members().map(member => member.participant.id) == ["n1", "n2", "s1"]
-  expect plan == before
-}
-
-test "people can be reinstated in a plan that an earlier version saved" {
-  var plan = json.decode_saved<Plan>(
-    `{"conditions":["A","B"],"groups":[{"name":"north","quota":2,"sets":[[["A","B"],["B","A"]]]}],`
-      + `"participants":[{"id":"n1","group":"north","status":"abandoned","set":0,"place":0},`
-      + `{"id":"n2","group":"north","status":"excluded","set":0,"place":1,"reason":"had a cold"}]}`
-  )
-  _ = plan.reinstate("n2")
-  expect standing(plan) == [(:open, 1)]
-  expect plan.report().groups[0].report.needed_orders == [["A", "B"]]
-  _ = plan.reinstate("n1")
-  expect standing(plan) == [(:waiting, 0)]
-  expect refusal(plan, "n3", "north") == :group_is_waiting("north")
-  plan.complete("n1")
-  expect plan.report().is_done
-}
-
-test "someone who was replaced stays out, whether their group is waiting, done or open" {
-  var plan = if each(true, false) { two_sites() } else { north_is_done() }
-  plan.set_quota("north", each(2, 4))
-  before = copy plan
-  expect plan.reinstate("n1") fails :place_taken("n1", "n3")
-  expect plan == before
-}
-
-test "a plan is saved and loaded after someone takes their place back from a replacement who left" {
-  var plan = two_sites()
-  plan.abandon("n3")
-  _ = plan.reinstate("n1")
-  expect standing(plan) == [(:waiting, 0), (:open, 1)]
-  loaded = json.decode_saved<Plan>(json.encode(plan))
-  expect loaded == plan and loaded.members() == plan.members()
 }

@@ -3,7 +3,7 @@
 import counterbalance { Order, Study }
 import json
 import random
-import ./helpers { numbered_conditions, old_save, refill, settle, study_with, unshuffled }
+import ./helpers { drinks, numbered_conditions, old_save, refill, settle, study_with, unshuffled }
 
 test "a newcomer gets the order that the report asks for, and restores balance" {
   var study = study_with(["A", "B"], "xccxcx")
@@ -12,6 +12,14 @@ test "a newcomer gets the order that the report asks for, and restores balance" 
   expect newcomer.order == ["B", "A"] and (newcomer.set, newcomer.place) == (1, 1)
   study.complete("p7")
   expect study.report().is_balanced and study.report().completions_to_finish == 2
+}
+
+test "a newcomer gets the order that the report needs, even if an earlier one is free" {
+  var study = study_with(drinks[..2], "xxcx")
+  expect study.report().needed_orders == [["tonic", "cola"]]
+  _ = refill(edit study, "ed")
+  study.complete("ed")
+  expect study.report().needed_orders == []
 }
 
 test "the other abandoned orders follow, before a set is opened" {

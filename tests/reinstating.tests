@@ -2,7 +2,7 @@
 
 import counterbalance { Participant, Plan, Study }
 import json
-import ./helpers { join, study_with }
+import ./helpers { join, join_group, north_is_done, refusal, standing, study_with, two_sites }
 
 // An active participant drops out, or finishes and is excluded.
 fn lose(edit study: Study, id: Str, is_excluded: Bool) {
@@ -111,4 +111,55 @@ test "reinstating someone in a plan doesn't change the study that the plan was m
   report = plan.report().groups[0].report
   expect not report.is_balanced and report.needed_orders == [["B", "A"]]
   expect study.participants().map(person => person.status) == [:excluded, :excluded]
+}
+
+test "a group that an exclusion opened is done again once that's taken back" {
+  var plan = Plan(["A", "B"], [("north", 2), ("south", 2)])
+  for id in ["n1", "n2"] { _ = join_group(edit plan, id, "north") }
+  for id in ["n1", "n2"] { plan.complete(id) }
+  _ = join_group(edit plan, "s1", "south")
+  before = copy plan
+  plan.exclude("n2", "had a cold")
+  expect standing(plan) == [(:open, 1), (:open, 1)]
+
+  expect plan.reinstate("n2")
+    == Participant { id: "n2", status: :completed, set: 0, place: 1, order: ["B", "A"] }
+  expect "{plan.report()}".starts_with("north: done, 2 of 2 completed, 0 to recruit\n")
+  expect refusal(plan, "n3", "north") == :group_is_done("north")
+  expect "{plan.report()}".ends_with("\nIn all: 2 of 4 completed, 1 to recruit")
+  expect plan.members().map(member => member.participant.id) == ["n1", "n2", "s1"]
+  expect plan == before
+}
+
+test "people can be reinstated in a plan that an earlier version saved" {
+  var plan = json.decode_saved<Plan>(
+    `{"conditions":["A","B"],"groups":[{"name":"north","quota":2,"sets":[[["A","B"],["B","A"]]]}],`
+      + `"participants":[{"id":"n1","group":"north","status":"abandoned","set":0,"place":0},`
+      + `{"id":"n2","group":"north","status":"excluded","set":0,"place":1,"reason":"had a cold"}]}`
+  )
+  _ = plan.reinstate("n2")
+  expect standing(plan) == [(:open, 1)]
+  expect plan.report().groups[0].report.needed_orders == [["A", "B"]]
+  _ = plan.reinstate("n1")
+  expect standing(plan) == [(:waiting, 0)]
+  expect refusal(plan, "n3", "north") == :group_is_waiting("north")
+  plan.complete("n1")
+  expect plan.report().is_done
+}
+
+test "someone who was replaced stays out, whether their group is waiting, done or open" {
+  var plan = if each(true, false) { two_sites() } else { north_is_done() }
+  plan.set_quota("north", each(2, 4))
+  before = copy plan
+  expect plan.reinstate("n1") fails :place_taken("n1", "n3")
+  expect plan == before
+}
+
+test "a plan is saved and loaded after someone takes their place back from a replacement who left" {
+  var plan = two_sites()
+  plan.abandon("n3")
+  _ = plan.reinstate("n1")
+  expect standing(plan) == [(:waiting, 0), (:open, 1)]
+  loaded = json.decode_saved<Plan>(json.encode(plan))
+  expect loaded == plan and loaded.members() == plan.members()
 }

@@ -1,9 +1,60 @@
-// A printed report reads from left to right, whatever script its names are in.
+// However odd its names are, a printed report keeps its lines and reads from left to right.
 
-import counterbalance { Plan, Study }
+import counterbalance { Order, Plan, Report, Study }
 import json
 import unicode { Script }
 import ./helpers { study_with }
+
+test "a line ending in a name doesn't break the line of a needed order" {
+  // Names are like this when a file from Windows is split at each line feed.
+  expect "{study_with(["cola\r", "tonic\r"], "c").report()}".contains(
+    "\n  tonic\u{fffd}, cola\u{fffd}\n"
+  )
+  expect not "{study_with(["cola", "x\nBalanced.\n"], "c").report()}".lines().has("Balanced.")
+}
+
+test "whatever a name holds, a report keeps its lines and spells that name one way throughout" {
+  // These are the control characters, the separators and the direction marks, and some plain ones.
+  code = each(each(0..0xb0), 0x61c, each(0x2000..0x2070))
+  name = "<{Char.of(u32(code)) else panic("none is a surrogate")}>"
+  lines = "{study_with(["cola", name], "c").report()}".split('\n').list()
+  expect lines.size == "{study_with(["cola", "tonic"], "c").report()}".split('\n').count()
+  expect lines.all(line => not line.chars.any(char => char.is_unsafe_to_print()))
+
+  spellings = lines.filter_map(line => (try line.cut('<').1).cut_last('>').0)
+  expect spellings.size == 4 and Set.of(spellings).size == 1
+}
+
+test "a name with a comma is told apart from two names" {
+  lines =
+    "{study_with(["salt", "salt, sugar", "sugar"], "c").report()}".lines().map(line => "{line}")
+  expect lines.has(`  salt, sugar, "salt, sugar"`) and lines.has(`  "salt, sugar", salt, sugar`)
+}
+
+test "each needed order has a line, and no two different orders print alike" {
+  pieces: List<Text> = ["", "a", ", ", "\"", "\\"]
+  names = Set.of(pieces.flat_map(a => pieces.flat_map(b => pieces.map(c => a + b + c)))).keys()
+  needed_orders: List<Order> = names.flat_map(first => [[first]] + names.map(next => [first, next]))
+  printed = "{Report { ..study_with(["A", "B"], "c").report(), needed_orders }}"
+  list = printed.cut_text("would restore balance:\n").1 else panic("it isn't balanced")
+  lines = list.lines().filter(line => line.starts_with("  "))
+  expect lines.size == needed_orders.size
+  expect Set.of(lines).size == lines.size
+}
+
+test "a group's name is printed as a condition's is in the tables" {
+  code = each(each(0..0xb0), 0x61c, each(0x2000..0x2070))
+  name = "\"<{Char.of(u32(code)) else panic("none is a surrogate")}>, UK"
+  lines = "{Plan([name], [(name, 1)]).report()}".split('\n').list()
+  expect lines.size == "{Plan(["A"], [("north", 1)]).report()}".split('\n').count()
+  spelled = lines[5].trim_suffix("0").trim_end()
+  expect lines[0] == "{spelled}: open, 0 of 1 completed, 1 to recruit"
+}
+
+test "a name that ends in (under way) isn't quoted, so its line looks marked" {
+  report = study_with(["B (under way)", "A"], "c").report()
+  expect "{report}".contains("\n  A, B (under way)\n") and report.under_way == [false]
+}
 
 const tea = "\u{5ea}\u{5d4}"
 const coffee = "\u{5e7}\u{5e4}\u{5d4}"

@@ -1,10 +1,33 @@
-// Pasted lists carry invisible characters, which mustn't make one name count as two.
+// Which names of conditions and groups are accepted, when they're new and when they're loaded.
 
 import counterbalance { Plan, Problem, Study }
 import json
 import unicode
-import ./helpers { unshuffled }
+import ./helpers { abc, unshuffled }
 
+expect Study([]) fails :no_conditions
+expect Study(["cola", " "]) fails :blank_condition
+expect Study(["cola", "tonic", "cola"]) fails :repeated_condition("cola")
+expect Study(["Café", "cafe\u{301} "]) fails :repeated_condition("cafe\u{301} ")
+
+expect Plan(abc, []) fails :no_groups
+expect Plan(abc, [(" ", 6)]) fails :blank_group
+expect Plan(abc, [("north", 6), ("", 5)]) fails :blank_group
+expect Plan(abc, [("North", 6), ("north ", 6)]) fails :repeated_group("north ")
+
+expect Plan(abc, [("Café", 6), ("east", 6), ("cafe\u{301}", 5)]) fails :repeated_group(
+  "cafe\u{301}"
+)
+
+expect Plan(["A", "a"], [("north", 2)]) fails :repeated_condition("a")
+
+test "a group is looked up exactly as it was written" {
+  plan = Plan(abc, [("north", 6), (" South", 12)])
+  expect plan.group("north")?.quota == 6 and plan.group(" South")?.quota == 12
+  expect plan.group(each("North", "South", " south", "", "east")) is none
+}
+
+// Pasted lists carry invisible characters, which mustn't make one name count as two.
 expect Study(["cola", "cola\u{200e}"]) fails :repeated_condition("cola\u{200e}")
 expect Study(["\u{feff}Cola", "cola"]) fails :repeated_condition("cola")
 expect Study(["cola", "cola \u{200b}"]) fails :repeated_condition("cola \u{200b}")
