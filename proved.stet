@@ -5,7 +5,7 @@ part proofs/proved
 
 import json
 import ./balance { is_balanced }
-import ./counterbalance { Group, Order, Participant, Plan, Problem, Study }
+import ./counterbalance { Group, Order, Participant, Plan, Problem, Status, Study }
 import ./counterbalance { active_with, marks_active_orders, with_status }
 
 // --- Orders ---
@@ -105,50 +105,37 @@ pub spec fn marked_count(marks: [Bool], orders: [Order], order: Order) -> Int {
 
 // --- Recruiting by a report ---
 
-// Recruiting by a report works. While `completions_to_finish` is above `active`, a newcomer closes
-// that gap by one, and adds nothing to what has to be finished.
-pub fn a_recruit_closes_the_gap(edit study: Study, id: Str) -> Bool {
-  claim if succeeds { result }
-
-  before = study.report()
-  _ = study.enroll(id, limit => Random.below(limit))
-  after = study.report()
-  before.completions_to_finish == before.active
-    or (after.completions_to_finish == before.completions_to_finish
-      and after.active == before.active + 1)
+// Each order that has to be finished is either with someone active, or needs a newcomer.
+pub proof fn the_number_to_enroll_is_what_nobody_is_doing(study: Study) {
+  claim if study.report() returns report {
+    report.to_enroll() >= 0 and report.active + report.to_enroll() == report.completions_to_finish
+  }
 }
 
-// Enrolling the number that a report says to enroll opens no set, and leaves nobody to enroll.
+// Up to the number that a report says to enroll, each newcomer takes one off that number. They open
+// no set, and add nothing to what has to be finished.
 pub fn enrolling_by_a_report_opens_no_set(edit study: Study, ids: [Text]) -> Bool {
   claim if succeeds { result }
 
   before = study.report()
-  if ids.size != before.to_enroll() { return true }
+  if ids.size > before.to_enroll() { return true }
   sets = study.sets.size
   for done, id in ids {
-    invariant study.sets.size == sets and left_to_enroll(study) == ids.size - done
+    invariant study.sets.size == sets
+    invariant count_with(study, :active) == before.active + done
+    invariant count_with(study, :completed) == before.completed
 
     _ = study.report()  // Its claims say that a place is free.
     _ = study.enroll(id, limit => Random.below(limit))
   }
 
-  study.sets.size == sets and study.report().to_enroll() == 0
-}
-
-// Each completion takes one off both numbers.
-pub fn a_completion_counts_down(edit study: Study, id: Str) -> Bool {
-  claim if succeeds { result }
-
-  before = study.report()
-  spec people = study.participants()
-  study.complete(id)
-  proof one_more_has_finished(people, study.participants(), id)
   after = study.report()
-  after.completions_to_finish == before.completions_to_finish - 1
-    and after.active == before.active - 1
+  study.sets.size == sets
+    and after.to_enroll() == before.to_enroll() - ids.size
+    and after.completions_to_finish == before.completions_to_finish
 }
 
-// Finishing doesn't change that number, so once those who are active finish, there's balance.
+// A completion takes one off what has to be finished, and leaves the number to enroll as it was.
 pub fn finishing_leaves_the_number_to_enroll(edit study: Study, id: Str) -> Bool {
   claim if succeeds { result }
 
@@ -158,10 +145,10 @@ pub fn finishing_leaves_the_number_to_enroll(edit study: Study, id: Str) -> Bool
   proof one_more_has_finished(people, study.participants(), id)
   after = study.report()
   after.to_enroll() == before.to_enroll()
-    and (after.to_enroll() > 0 or after.active > 0 or after.is_balanced)
+    and after.completions_to_finish == before.completions_to_finish - 1
 }
 
-// And when nothing is left to finish, the study is balanced.
+// With nobody to enroll and nobody active, nothing is left to finish, and the study is balanced.
 pub proof fn a_finished_study_is_balanced(study: Study) {
   claim if study.report() returns report { report.completions_to_finish > 0 or report.is_balanced }
 }

@@ -131,6 +131,10 @@ proof fn roster_counts_people(study: Study) {
 
   is_full_if_no_slot_is_free(study)
   roster.count_active_and_completed(study.roster, total)
+
+  // The counts agree because the two lists have the same statuses in the same sequence.
+  entries = study.roster.entries.values()
+  prove every at, person in study.participants() { person.status == entries[at].status }
 }
 
 proof fn same_names_sort_alike(order: [Text], conditions: [Text]) {

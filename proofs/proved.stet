@@ -1,10 +1,7 @@
 part of proved
 
-spec fn left_to_enroll(study: Study) -> Int {
-  people = study.participants()
-  study.sets.size * study.set_size()
-    - people.count(person => person.status == :completed)
-    - people.count(person => person.status == :active)
+spec fn count_with(study: Study, status: Status) -> Int {
+  study.participants().count(person => person.status == status)
 }
 
 proof fn count_marks(marks: [Bool], orders: [Order], people: [Participant], order: Order) {
