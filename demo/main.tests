@@ -20,3 +20,14 @@ test "a saved study is refused if it has a field that the next save would erase"
   field = each(`"sets"`, `"status"`)
   expect load(saved.replace(field, `"note":"allergic",` + field)) fails json.Error { .. }
 }
+
+const readme: Str = embed "../README.md"
+const source: Str = embed "main.stet"
+
+test "README.md shows this program, and exactly what it prints" {
+  var stdout = FakeStdout.new()
+  _ = with Console = edit stdout, Log = FakeLog.new() { main() }
+  code = source.cut_text("import counterbalance").1 else panic("it imports the package")
+  expect readme.contains("```stet\nimport lab/counterbalance{code}```")
+  expect readme.contains("```text\n{stdout.out.utf8_lossy()}```")
+}
