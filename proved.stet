@@ -121,7 +121,7 @@ pub fn enrolling_by_a_report_opens_no_set(edit study: Study, ids: [Text]) -> Boo
   if ids.size > before.to_enroll() { return true }
   sets = study.sets.size
   for done, id in ids {
-    invariant study.sets.size == sets
+    invariant study.sets.size == sets and study.set_size() == old study.set_size()
     invariant count_with(study, :active) == before.active + done
     invariant count_with(study, :completed) == before.completed
 
@@ -130,6 +130,9 @@ pub fn enrolling_by_a_report_opens_no_set(edit study: Study, ids: [Text]) -> Boo
   }
 
   after = study.report()
+
+  // The newcomers are all active, and nobody else has changed.
+  prove after.active == before.active + ids.size and after.completed == before.completed
   study.sets.size == sets
     and after.to_enroll() == before.to_enroll() - ids.size
     and after.completions_to_finish == before.completions_to_finish

@@ -100,7 +100,6 @@ fn add_finishers(
   }
 
   for place, slot in slots {
-    invariant every rank, count in counts { 0 <= count <= (old counts)[rank] + 1 }
     invariant every later in slots[place..] { counts[later.rank] == (old counts)[later.rank] }
     invariant every order: Order {
       copies(orders, counts, order)

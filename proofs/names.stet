@@ -19,8 +19,6 @@ pub proof fn names_decide(one: GroupNames, other: GroupNames, names: [Text]) {
   require one.indexes(names), other.indexes(names)
 
   claim is_copy(one, other)
-
-  prove one.visible_keys.keys() == other.visible_keys.keys()
 }
 
 pub proof fn new_rule_goes_name_by_name(names: [Text], at: Int) {

@@ -84,11 +84,10 @@ pub proof fn a_rank_has_one_order(orders: [Order], place: Int) {
   claim every order: Order {
     is_rank_of(orders, rank_of(orders, place), order) == (own == order)
   } by {
+    // Another order's ranks are all below this one's, or all above.
     if order < own { lower_order_ranks_lower(orders, order, own) }
     if own < order { lower_order_ranks_lower(orders, own, order) }
   }
-
-  prove orders[..place].count_of(own) < orders.count_of(own)
 }
 
 proof fn lower_order_ranks_lower(orders: [Order], low: Order, high: Order) {

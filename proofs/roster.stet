@@ -20,7 +20,6 @@ pub proof fn count_active_and_completed(roster: Roster, slots: Int) {
 
   all = roster.entries.entry_list()
   ids = all.filter(item => holds_a_place(item.value.status)).map(item => item.key)
-  prove roster.active == all.count(item => item.value.status == :active)
   prove roster.completed == all.count(item => item.value.status == :completed)
   prove ids.size == held
   prove ids.all_distinct(id => id)

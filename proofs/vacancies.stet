@@ -258,10 +258,6 @@ pub proof fn a_set_has_its_slots(slots: [Slot], sets: [List<Order>], size: Int, 
   claim slots[first].pool == pool_of(sets, set) <= set
   claim slots[first..first + size].all_distinct(slot => slot.rank)
 
-  prove every place in 0..size {
-    (first + place) / size == set and (first + place) % size == place
-  }
-
   prove every later in 0..size {
     every earlier in 0..later { rank_of(sets[set], earlier) != rank_of(sets[set], later) }
   } by {

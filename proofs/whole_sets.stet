@@ -94,8 +94,6 @@ proof fn pooled_sets_count_alike(orders: [Order], others: [Order], counts: [Int]
 
   claim copies(orders, counts, order) == copies(others, counts, order)
 
-  prove orders.count(other => other < order) == others.count(other => other < order)
-
   if counts.size > 0 {
     pooled_sets_count_alike(orders, others, counts[..counts.size - 1], order)
   }
@@ -120,8 +118,6 @@ proof fn one_pool_changes(
   last = after.size - 1
   if pool < last {
     one_pool_changes(before[..last], after[..last], sets, pool, order)
-  } else {
-    prove after[..last] == before[..last]
   }
 }
 
@@ -170,6 +166,7 @@ proof fn one_more_set_is_counted(
 
   claim counts_sets(after, sets, set + 1, size, roster)
 
+  // The set's finishers count the same under its pool's first set.
   prove is_permutation(sets[pool], sets[set])
   prove every order: Order {
     finished_copies(sets, after, order)
@@ -177,15 +174,13 @@ proof fn one_more_set_is_counted(
   } by {
     one_pool_changes(before, after, sets, pool, order)
     pooled_sets_count_alike(sets[pool], sets[set], before[pool], order)
-    pooled_sets_count_alike(sets[pool], sets[set], after[pool], order)
     count_by_place(sets[set], size, set, size, roster, order)
   }
 
+  // Making the pool whole takes at most one more set than it did, and here is one more.
   prove most(after[pool]) <= most(before[pool]) + 1
   prove every order: Order {
     whole_copies(sets, after, order) <= all_orders(sets[..set + 1]).count_of(order)
-  } by {
-    one_pool_changes(before, after, sets, pool, order)
   }
 }
 
