@@ -204,15 +204,16 @@ inline fn Roster.record(edit self, id: Str, was: Status?, take entry: Entry) {
 
   proof recording_keeps_the_history(self, id, entry)
   slot = entry.slot
-  if slot == @holders.size {
+  takes_slot = was is not some(:active | :completed)
+  if takes_slot and slot == @holders.size {
     @holders.push(id)
     @free.push(absent)
+  } else if takes_slot {
+    @holders[slot] = id
+    @free.set(slot, absent)
   } else if not holds_a_place(entry.status) {
     @holders[slot] = none
     @free.set(slot, slot)
-  } else if was is not some(:active | :completed) {
-    @holders[slot] = id
-    @free.set(slot, absent)
   }
 
   @active += Int(entry.status == :active) - Int(was == :active)
